@@ -1,0 +1,17 @@
+# Notes
+
+## Open questions for the owner
+- **Is there one foundry?** Assumed so: all staff work on every edition, and any witness may confirm any report. Several foundries would need staff to be appointed to editions.
+- **May a cap be amended?** Assumed not, since raising it would dilute the casts that exist. The artist can correct it only until something has been cast.
+- **May a mold be used between the report of its destruction and the confirmation?** Assumed not, since the cast would contradict the report. The mold isn't retired yet, though: staff can withdraw a mistaken report, and go on casting.
+- **May an edition get a new mold once one is retired?** Assumed so, since molds wear out. The cap and the numbers belong to the edition, whichever mold is used.
+- **May a number be higher than the cap?** Assumed so. If cast 3 of 8 fails, its replacement can't be 3 again, and may have to be 9.
+
+## Rules that must always hold
+1. No number is issued twice in an edition, even if the cast that bore it was destroyed.
+2. An edition never has more casts and proofs than its cap. Only failures recorded as destroyed are left out.
+3. A mold is retired only when a witness confirms its destruction, and that witness isn't the person who reported it.
+4. Nothing is cast from a retired mold, and it stays retired.
+5. What has been entered in a register is never lost or rewritten, and names who entered it.
+6. Only an edition's artist sets its cap, and only foundry staff record its molds and pieces.
+7. An artist never sees another artist's editions, unless they also work as staff or as a witness.
