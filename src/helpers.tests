@@ -1,0 +1,21 @@
+// What the scenes share. They run the real server on a simulated network, disk and clock.
+import json
+import server/scenarios { Reply, TestClient, as_user }
+import ./main
+
+const registrar_token = "the-registrars-long-token"
+
+pub fn with_server(scene: fn()) {
+  scenarios.run(main.main, settings: ["REGISTRAR_TOKEN={registrar_token}"], scene)
+}
+
+pub fn registrar() -> TestClient {
+  as_user("registrar").with_header("authorization", "Bearer {registrar_token}")
+}
+
+pub fn try_enroll(name: Str, roles: [Str]) -> Reply {
+  registrar().post("/people", json.object().put("name", name).put("roles", roles).finish())
+}
+
+// Returns a refusal's status and code, as in "409 name_taken".
+pub fn refusal(reply: Reply) -> Text { "{reply.status()} {reply.text_at("error")}" }

@@ -1,0 +1,12 @@
+// The rows that the registry stores. None of them is Json, so a field that's added here isn't sent
+// to clients by accident.
+import unicode
+
+pub type Name = Text
+  where not unicode.trim(it).is_empty() and it.char_count() <= 200,
+    "must be 1 to 200 characters, and not blank"
+
+pub type Role = artist | staff | witness
+
+// Someone who does several jobs is still one Person, so they can't be their own witness.
+pub data Person { name: Name, roles: List<Role>, token_hash: Text? }

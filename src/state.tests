@@ -1,0 +1,32 @@
+// These tests break each rule in rules.stet on purpose. The routes never do, so nothing else would
+// notice if a rule were weakened or removed.
+
+// Ann and Bo are artists, Sam is on the staff, Wes is a witness, and Dee does both of those jobs.
+fn sample() -> State {
+  var state = State {}
+  for name in ["ann", "bo"] { state.add_person(name, [:artist]) }
+  state.add_person("sam", [:staff])
+  state.add_person("wes", [:witness])
+  state.add_person("dee", [:staff, :witness])
+  state
+}
+
+fn State.add_person(edit self, name: Name, roles: [Role]) {
+  @people.put(name, Person { name, roles, token_hash: none })
+}
+
+// Returns the name of the first rule that this edit of the sample breaks, or "none".
+fn broken_rule(user_id: Str, make_edit: fn(edit State)) -> Text {
+  before = sample()
+  rank = if user_id == "registrar" { registrar_rank } else { 0 }
+  var after = copy before, tx = saved_state.fake_tx(user_id, Moment.epoch(), rank)
+  make_edit(edit after)
+  saved_state.run_rules(before, after, edit tx)
+  if tx.broken_rule is some(rule) { "{rule.text()}" } else { "none" }
+}
+
+test "only the registrar changes people" {
+  expect broken_rule("registrar", state => state.add_person("cy", [:witness])) == "none"
+  expect broken_rule("sam", state => state.add_person(each("cy", "sam"), [:witness]))
+    == "only the registrar changes people"
+}
