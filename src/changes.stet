@@ -11,3 +11,18 @@ pub fn State.enroll(edit self, tx: Tx, id: Str, take person: Person) {
 
   @people.insert(id, person)
 }
+
+pub fn State.set_roles(edit self, tx: Tx, id: Str, roles: [Role]) -> Person {
+  require_registrar(tx)
+  person = Person { ..error.found(@people.get(id)), roles }
+  @people.put(id, person)
+  person
+}
+
+// The person's earlier token stops working.
+pub fn State.set_token(edit self, tx: Tx, id: Str, token_hash: Text?) -> Person {
+  require_registrar(tx)
+  person = Person { ..error.found(@people.get(id)), token_hash }
+  @people.put(id, person)
+  person
+}

@@ -17,5 +17,11 @@ pub fn try_enroll(name: Str, roles: [Str]) -> Reply {
   registrar().post("/people", json.object().put("name", name).put("roles", roles).finish())
 }
 
+pub fn enroll(name: Str, roles: [Str]) -> TestClient {
+  as_user(name).with_login(try_enroll(name, roles), token_at: "token")
+}
+
+pub fn id_of(person: TestClient) -> Text { person.get("/me").text_at("id") }
+
 // Returns a refusal's status and code, as in "409 name_taken".
 pub fn refusal(reply: Reply) -> Text { "{reply.status()} {reply.text_at("error")}" }

@@ -1,6 +1,7 @@
 // A registry of limited sculpture editions. NOTES.md lists what must never happen, and rules.stet
 // is what stops it.
 
+import codec
 import cores
 import keys { Keys }
 import settings
@@ -27,7 +28,13 @@ fn sign_in(registrar_key: keys.Key, request: http.SignInRequest) -> auth.SignIn<
     return auth.key_unavailable(e)
   }
 
-  auth.by_proof(registrar, registrar_rank)
+  if registrar is not none { return auth.by_proof(registrar, registrar_rank) }
+
+  // A person's roles aren't part of signing in. They're looked up by each read and each change.
+  auth.by_hash(request.bearer(), hash => {
+    person_id = database.state().holder_of(codec.hex(hash)) else return :unknown
+    :found(person_id, 0)
+  })
 }
 
 fn main() {

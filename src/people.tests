@@ -1,5 +1,5 @@
 import server/scenarios { anonymous, count_writes_containing, kill, start }
-import ./helpers { refusal, try_enroll, with_server }
+import ./helpers { enroll, id_of, refusal, registrar, try_enroll, with_server }
 
 with scenarios
 
@@ -28,5 +28,45 @@ test "a blank name, an unknown role and a stranger are refused" {
     expect try_enroll("Ann", ["registrar"]).status() == 400
     stranger = anonymous().with_header("authorization", each("", "Bearer [REDACTED]"))
     expect stranger.post("/people", `{"name":"Ann","roles":[]}`).status() == 401
+  })
+}
+
+test "a new token signs in the same person, and ends the old one" {
+  with_server(() => {
+    ann = enroll("Ann", ["artist"])
+    id = id_of(ann)
+    renewed = ann.with_login(registrar().post("/people/{id}/token", ""), token_at: "token")
+    expect id_of(renewed) == id
+    expect ann.get("/me").status() == 401
+
+    expect registrar().delete("/people/{id}/token").status() == 204
+    expect renewed.get("/me").status() == 401
+    expect registrar().get("/people").json_at("items.0.has_token") == "false"
+  })
+}
+
+test "only the registrar gives out roles and tokens" {
+  with_server(() => {
+    sam = enroll("Sam", ["artist", "staff"])
+    id = id_of(sam)
+    expect sam.get("/people").status() == 403
+    expect sam.post("/people", `{"name":"Sam again","roles":["witness"]}`).status() == 403
+    expect sam.put("/people/{id}/roles", `{"roles":["witness"]}`).status() == 403
+    expect sam.post("/people/{id}/token", "").status() == 403
+    expect sam.delete("/people/{id}/token").status() == 403
+
+    expect registrar().put("/people/nobody/roles", `{"roles":[]}`).status() == 404
+    expect registrar().put("/people/{id}/roles", `{"roles":["witness"]}`).status() == 200
+    expect sam.get("/me").json_at("roles") == `["witness"]`
+  })
+}
+
+test "a list comes in pages, oldest first" {
+  with_server(() => {
+    for name in ["Cy", "Ann", "Bo"] { _ = enroll(name, []) }
+    first = registrar().get("/people?limit=2")
+    expect first.int_at("items.size") == 2 and first.text_at("items.1.name") == "Ann"
+    last = registrar().get("/people?limit=2&from={first.text_at("next")}")
+    expect last.text_at("items.0.name") == "Bo" and last.json_at("next") == "null"
   })
 }

@@ -2,8 +2,24 @@
 // is also tested before a change is saved. state.tests breaks each one on purpose.
 part of state
 
-fn keep_people_rules(before: State, after: State, edit tx: Tx) {
-  by_registrar = after.people.all_changes(before.people, (_, _, _) => tx.role == registrar_rank)
-  kept_by_registrar = tx.keeps_rule("only the registrar changes people", by_registrar)
-  proved require kept_by_registrar
+pub State is saved_state.Stored {
+  fn rules(before: State, after: State, edit tx: Tx) {
+    State { people } = after  // A new table won't compile until it's listed here.
+
+    // ## People
+    by_registrar = people.all_changes(before.people, (_, _, _) => tx.role == registrar_rank)
+    kept_by_registrar = tx.keeps_rule("only the registrar changes people", by_registrar)
+    proved require kept_by_registrar
+
+    names_stay =
+      people.all_changes(before.people, (_, was, now) => was is none or was?.name == now?.name)
+    kept_names_stay = tx.keeps_rule("nobody is removed or renamed", names_stay)
+    proved require kept_names_stay
+  }
+
+  // A token may be revoked after its request has signed in.
+  fn check_caller(self, user: saved_state.AppUser, _now: Moment) {
+    hash = user.key_hash else return
+    if @holder_of(hash) != user.id { fail error.new(401, code: "token_revoked") }
+  }
 }

@@ -4,8 +4,11 @@ part access, changes, rules
 
 import error
 import unicode
+import server/http { SignedIn }
 import server/saved_state { Tx }
 import server/store
+import server/verbs
+import ./paging { Wanted }
 import ./rows { Name, Person, Role }
 
 pub type State { people: store.Table<Text, Person, store.InMemory, PersonIndexes> = store.Table() }
@@ -13,13 +16,6 @@ pub type State { people: store.Table<Text, Person, store.InMemory, PersonIndexes
 pub State is store.Tables
 
 pub const database = saved_state.Database<State>.new()
-
-pub State is saved_state.Stored {
-  fn rules(before: State, after: State, edit tx: Tx) {
-    State { people: _ } = after  // A new table won't compile until it's listed here.
-    keep_people_rules(before, after, edit tx)
-  }
-}
 
 pub data PersonIndexes { name: store.Index<Text>, token_hash: store.Index<Text> }
 

@@ -30,3 +30,12 @@ test "only the registrar changes people" {
   expect broken_rule("sam", state => state.add_person(each("cy", "sam"), [:witness]))
     == "only the registrar changes people"
 }
+
+test "nobody is removed or renamed" {
+  renamed = Person { name: "someone else", roles: [], token_hash: none }
+  expect broken_rule("registrar", state => state.add_person("sam", [])) == "none"
+  expect broken_rule("registrar", state => state.people.remove("sam"))
+    == "nobody is removed or renamed"
+  expect broken_rule("registrar", state => state.people.put("sam", renamed))
+    == "nobody is removed or renamed"
+}
