@@ -11,7 +11,24 @@ fn require_registrar(tx: Tx) {
   if tx.role != registrar_rank { fail error.forbidden("Only the registrar may do this.") }
 }
 
+fn State.has_role(self, person_id: Str, role: Role) -> Bool {
+  // The rules and the changes both call this, so only this claim would notice a mistake in it.
+  claim result == (@people.row(person_id) is some(row) and row.roles.has(role))
+
+  @people.get(person_id) is some(person) and person.roles.has(role)
+}
+
+fn State.require_role(self, person_id: Str, role: Role) {
+  if not @has_role(person_id, role) {
+    fail error.forbidden("This needs the role {role}.", code: "wrong_role")
+  }
+}
+
 // ## People
+
+pub fn State.name_of(self, person_id: Str) -> Text {
+  @people.get(person_id)?.name else panic("nobody is removed")
+}
 
 pub fn State.holder_of(self, token_hash: Str) -> Text? {
   (person_id, _) = try @people.find(it => it.token_hash, token_hash)
@@ -24,4 +41,31 @@ pub fn State.own_person(self, caller: SignedIn<Text>) -> Person {
 
 pub fn State.people_for(self, _: Registrar, wanted: Wanted) -> store.Page<(Text, Person)> {
   @people.all().page(wanted.from, wanted.limit, (id, person) => (id, person))
+}
+
+// ## Editions
+
+// An edition that the caller may not review gets 404, as if it didn't exist.
+pub fn State.edition_for(self, caller: SignedIn<Text>, id: Str) -> Edition {
+  claim if succeeds { @editions.row(id) == result }
+  claim if succeeds { result.artist == caller.id or @has_role(caller.id, :staff) }
+
+  edition = error.found(@editions.get(id))
+  is_own = edition.artist == caller.id and @has_role(caller.id, :artist)
+  if not (is_own or @has_role(caller.id, :staff)) { fail error.not_found() }
+  edition
+}
+
+pub fn State.editions_for(
+  self,
+  caller: SignedIn<Text>,
+  wanted: Wanted,
+) -> store.Page<(Text, Edition)> {
+  if @has_role(caller.id, :staff) {
+    return @editions.all().page(wanted.from, wanted.limit, (id, edition) => (id, edition))
+  }
+
+  @require_role(caller.id, :artist)
+  own = @editions.all_with_key(it => it.artist, caller.id)
+  own.page(wanted.from, wanted.limit, (id, edition) => (id, edition))
 }

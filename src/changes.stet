@@ -26,3 +26,19 @@ pub fn State.set_token(edit self, tx: Tx, id: Str, token_hash: Text?) -> Person 
   @people.put(id, person)
   person
 }
+
+// ## Editions
+
+// Editions are all that an artist adds, so this keeps one artist from filling the store.
+const max_editions_per_artist = 10_000
+
+pub fn State.add_edition(edit self, tx: Tx, id: Str, title: Name, cap: Cap) -> Edition {
+  @require_role(tx.user_id, :artist)
+  if @editions.count_by(it => it.artist, tx.user_id) >= max_editions_per_artist {
+    fail error.conflict("You have too many editions.", code: "too_many_editions")
+  }
+
+  edition = Edition { title, artist: tx.user_id, entered_at: tx.now, cap }
+  @editions.insert(id, edition)
+  edition
+}

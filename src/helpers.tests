@@ -23,5 +23,15 @@ pub fn enroll(name: Str, roles: [Str]) -> TestClient {
 
 pub fn id_of(person: TestClient) -> Text { person.get("/me").text_at("id") }
 
+// Returns the id of what a request has added.
+pub fn added_id(reply: Reply) -> Text {
+  expect reply.status() == 201
+  reply.text_at("id")
+}
+
+pub fn add_edition(artist: TestClient, cap: Int) -> Text {
+  added_id(artist.post("/editions", json.object().put("title", "Heron").put("cap", cap).finish()))
+}
+
 // Returns a refusal's status and code, as in "409 name_taken".
 pub fn refusal(reply: Reply) -> Text { "{reply.status()} {reply.text_at("error")}" }

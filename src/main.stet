@@ -10,11 +10,13 @@ import server/auth
 import server/config
 import server/http
 import server/saved_state
+import ./editions
 import ./people
 import ./state { database, registrar_rank }
 
 fn add_routes(edit router: http.Router<Text>) {
   people.add_routes(edit router)
+  editions.add_routes(edit router)
   router.health("/healthz", () => true)
 }
 

@@ -10,3 +10,7 @@ pub type Role = artist | staff | witness
 
 // Someone who does several jobs is still one Person, so they can't be their own witness.
 pub data Person { name: Name, roles: List<Role>, token_hash: Text? }
+
+pub type Cap = Int where 1 <= it <= 1_000_000_000
+
+pub data Edition { title: Name, artist: Text, entered_at: Moment, cap: Cap }

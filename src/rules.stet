@@ -4,7 +4,7 @@ part of state
 
 pub State is saved_state.Stored {
   fn rules(before: State, after: State, edit tx: Tx) {
-    State { people } = after  // A new table won't compile until it's listed here.
+    State { people, editions } = after  // A new table won't compile until it's listed here.
 
     // ## People
     by_registrar = people.all_changes(before.people, (_, _, _) => tx.role == registrar_rank)
@@ -15,6 +15,18 @@ pub State is saved_state.Stored {
       people.all_changes(before.people, (_, was, now) => was is none or was?.name == now?.name)
     kept_names_stay = tx.keeps_rule("nobody is removed or renamed", names_stay)
     proved require kept_names_stay
+
+    // ## Editions
+    by_artist = editions.all_changes(before.editions, (_, _, now) => {
+      now?.artist == tx.user_id and before.has_role(tx.user_id, :artist)
+    })
+
+    kept_by_artist = tx.keeps_rule("only its artist enters an edition", by_artist)
+    proved require kept_by_artist
+
+    editions_stay = editions.all_old_rows(before.editions, _ => false)
+    kept_editions_stay = tx.keeps_rule("an edition is never rewritten", editions_stay)
+    proved require kept_editions_stay
   }
 
   // A token may be revoked after its request has signed in.

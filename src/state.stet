@@ -9,9 +9,13 @@ import server/saved_state { Tx }
 import server/store
 import server/verbs
 import ./paging { Wanted }
-import ./rows { Name, Person, Role }
+import ./rows { Cap, Edition, Name, Person, Role }
 
-pub type State { people: store.Table<Text, Person, store.InMemory, PersonIndexes> = store.Table() }
+// Every table is keyed by an id from `tx.new_id()`, and so is in the order that rows were added.
+pub type State {
+  people: store.Table<Text, Person, store.InMemory, PersonIndexes> = store.Table(),
+  editions: store.Table<Text, Edition, store.InMemory, EditionIndexes> = store.Table(),
+}
 
 pub State is store.Tables
 
@@ -24,4 +28,10 @@ pub PersonIndexes is store.Indexes<Text, Person> {
     @name.add_unique(unicode.name_key(person.name))
     if person.token_hash is some(hash) { @token_hash.add_unique(hash) }
   }
+}
+
+pub data EditionIndexes { artist: store.Index<Text> }
+
+pub EditionIndexes is store.Indexes<Text, Edition> {
+  fn add_keys(edit self, _id: Text, edition: Edition) { @artist.add(edition.artist) }
 }

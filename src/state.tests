@@ -8,11 +8,16 @@ fn sample() -> State {
   state.add_person("sam", [:staff])
   state.add_person("wes", [:witness])
   state.add_person("dee", [:staff, :witness])
+  state.editions.put("heron", edition_by("ann"))
   state
 }
 
 fn State.add_person(edit self, name: Name, roles: [Role]) {
   @people.put(name, Person { name, roles, token_hash: none })
+}
+
+fn edition_by(artist: Str) -> Edition {
+  Edition { title: "Heron", artist, entered_at: Moment.epoch(), cap: 2 }
 }
 
 // Returns the name of the first rule that this edit of the sample breaks, or "none".
@@ -38,4 +43,25 @@ test "nobody is removed or renamed" {
     == "nobody is removed or renamed"
   expect broken_rule("registrar", state => state.people.put("sam", renamed))
     == "nobody is removed or renamed"
+}
+
+test "only its artist enters an edition" {
+  expect broken_rule("bo", state => state.editions.put("new", edition_by("bo"))) == "none"
+  (user, artist) = each(("bo", "ann"), ("sam", "sam"))
+  expect broken_rule(user, state => state.editions.put("new", edition_by(artist)))
+    == "only its artist enters an edition"
+}
+
+test "an edition is never rewritten" {
+  expect broken_rule("bo", state => state.editions.put("heron", edition_by("bo")))
+    == "an edition is never rewritten"
+}
+
+test "an artist has at most 10,000 editions" {
+  var state = sample()
+  (ann, bo) =
+    (saved_state.fake_tx("ann", Moment.epoch()), saved_state.fake_tx("bo", Moment.epoch()))
+  for i in 0..10_000 { _ = state.add_edition(bo, "{i}", "Study", 1) }
+  expect state.add_edition(bo, "one more", "Study", 1) fails error.Error { status: 409, .. }
+  expect state.add_edition(ann, "one more", "Study", 1).artist == "ann"
 }

@@ -1,0 +1,46 @@
+// The routes by which artists enter editions, and they and the staff review them.
+import json { Json }
+import server/http { Created, Reply, Request, Response, SignedIn }
+import server/verbs { Verbs }
+import ./paging { Listing, Wanted, listing }
+import ./rows { Cap, Edition, Name }
+import ./state { database, State }
+import ./views { Named, named }
+
+pub fn add_routes(edit router: http.Router<Text>) {
+  router.read("GET /editions", list)
+  router.read("GET /editions/:id", show)
+  router.write("POST /editions", add)
+}
+
+data EditionView is Json { id: Text, title: Text, artist: Named, entered_at: Moment, cap: Int }
+
+fn view(state: State, id: Str, edition: Edition) -> EditionView {
+  EditionView {
+    id,
+    title: edition.title,
+    artist: named(state, edition.artist),
+    entered_at: edition.entered_at,
+    cap: edition.cap,
+  }
+}
+
+fn list(caller: SignedIn<Text>, request: Request, wanted: Wanted) -> Listing<EditionView> {
+  database.read(request, state => {
+    listing(state.editions_for(caller, wanted), (id, edition) => view(state, id, edition))
+  })
+}
+
+fn show(caller: SignedIn<Text>, request: Request, id: Str) -> EditionView {
+  database.read(request, state => view(state, id, state.edition_for(caller, id)))
+}
+
+data NewEdition is Json { title: Name, cap: Cap }
+
+fn add(caller: SignedIn<Text>, request: Request, new: NewEdition) -> Response {
+  database.write(request, caller, (state, tx) => {
+    id = tx.new_id()
+    edition = state.add_edition(tx, id, new.title, new.cap)
+    Created(view(state, id, edition)).respond()
+  })
+}
