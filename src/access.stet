@@ -69,3 +69,16 @@ pub fn State.editions_for(
   own = @editions.all_with_key(it => it.artist, caller.id)
   own.page(wanted.from, wanted.limit, (id, edition) => (id, edition))
 }
+
+// ## Molds
+
+pub fn State.molds_for(
+  self,
+  caller: SignedIn<Text>,
+  edition_id: Str,
+  wanted: Wanted,
+) -> store.Page<(Text, Mold)> {
+  _ = @edition_for(caller, edition_id)
+  molds = @molds.all_with_key(it => it.edition, edition_id)
+  molds.page(wanted.from, wanted.limit, (id, mold) => (id, mold))
+}

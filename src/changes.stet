@@ -1,6 +1,8 @@
 // Every edit that can be made to the State. Each is made for `tx.user_id`, which a route can't set.
 part of state
 
+fn sign(tx: Tx) -> Signature { Signature { by: tx.user_id, at: tx.now } }
+
 // ## People
 
 pub fn State.enroll(edit self, tx: Tx, id: Str, take person: Person) {
@@ -41,4 +43,15 @@ pub fn State.add_edition(edit self, tx: Tx, id: Str, title: Name, cap: Cap) -> E
   edition = Edition { title, artist: tx.user_id, entered_at: tx.now, cap }
   @editions.insert(id, edition)
   edition
+}
+
+// ## Molds
+
+pub fn State.add_mold(edit self, tx: Tx, id: Str, edition_id: Str, label: Name) -> Mold {
+  @require_role(tx.user_id, :staff)
+  if not @editions.has(edition_id) { fail error.not_found() }
+
+  mold = Mold { edition: edition_id, label, recorded: sign(tx) }
+  @molds.insert(id, mold)
+  mold
 }

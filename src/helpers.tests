@@ -33,5 +33,29 @@ pub fn add_edition(artist: TestClient, cap: Int) -> Text {
   added_id(artist.post("/editions", json.object().put("title", "Heron").put("cap", cap).finish()))
 }
 
+pub fn add_mold(staff: TestClient, edition: Str) -> Text {
+  added_id(staff.post("/editions/{edition}/molds", `{"label":"Rubber"}`))
+}
+
+// Ann is the artist of an edition that has one mold. Sam is on the staff, Wes is a witness, and Dee
+// does both of those jobs.
+pub data Foundry {
+  ann: TestClient,
+  sam: TestClient,
+  wes: TestClient,
+  dee: TestClient,
+  edition: Text,
+  mold: Text,
+}
+
+pub fn with_foundry(cap: Int, scene: fn(Foundry)) {
+  with_server(() => {
+    (ann, sam) = (enroll("Ann", ["artist"]), enroll("Sam", ["staff"]))
+    (wes, dee) = (enroll("Wes", ["witness"]), enroll("Dee", ["staff", "witness"]))
+    edition = add_edition(ann, cap)
+    scene(Foundry { ann, sam, wes, dee, edition, mold: add_mold(sam, edition) })
+  })
+}
+
 // Returns a refusal's status and code, as in "409 name_taken".
 pub fn refusal(reply: Reply) -> Text { "{reply.status()} {reply.text_at("error")}" }

@@ -11,12 +11,14 @@ import server/config
 import server/http
 import server/saved_state
 import ./editions
+import ./molds
 import ./people
 import ./state { database, registrar_rank }
 
 fn add_routes(edit router: http.Router<Text>) {
   people.add_routes(edit router)
   editions.add_routes(edit router)
+  molds.add_routes(edit router)
   router.health("/healthz", () => true)
 }
 

@@ -2,18 +2,19 @@
 import server/access_test { Customer }
 import server/request_search
 import server/scenarios
-import ./helpers { add_edition, enroll, registrar, with_server }
+import ./helpers { add_edition, add_mold, enroll, registrar, with_server }
 
 with scenarios
 
 // The customers who are kept apart are artists.
 fn set_up_artist(name: Str) -> Customer {
-  artist = enroll(name, ["artist"])
-  _ = add_edition(artist, 2)
+  (artist, founder) = (enroll(name, ["artist"]), enroll("{name}'s founder", ["staff"]))
+  edition = add_edition(artist, 2)
+  _ = add_mold(founder, edition)
   Customer {
     people: [artist],
-    staff: [enroll("{name}'s founder", ["staff"]), registrar()],
-    staff_only: ["/people/*"],
+    staff: [founder, registrar()],
+    staff_only: ["/people/*", "POST /editions/:id/molds"],
   }
 }
 

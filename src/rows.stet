@@ -14,3 +14,8 @@ pub data Person { name: Name, roles: List<Role>, token_hash: Text? }
 pub type Cap = Int where 1 <= it <= 1_000_000_000
 
 pub data Edition { title: Name, artist: Text, entered_at: Moment, cap: Cap }
+
+// Who made an entry, and when.
+pub data Signature { by: Text, at: Moment }
+
+pub data Mold { edition: Text, label: Name, recorded: Signature }

@@ -4,7 +4,7 @@ part of state
 
 pub State is saved_state.Stored {
   fn rules(before: State, after: State, edit tx: Tx) {
-    State { people, editions } = after  // A new table won't compile until it's listed here.
+    State { people, editions, molds } = after  // A new table won't compile until it's listed here.
 
     // ## People
     by_registrar = people.all_changes(before.people, (_, _, _) => tx.role == registrar_rank)
@@ -27,6 +27,18 @@ pub State is saved_state.Stored {
     editions_stay = editions.all_old_rows(before.editions, _ => false)
     kept_editions_stay = tx.keeps_rule("an edition is never rewritten", editions_stay)
     proved require kept_editions_stay
+
+    // ## Molds
+    molds_by_staff = molds.all_changes(before.molds, (_, was, now) => {
+      was is none
+        and now is some(mold)
+        and before.is_signed_as(:staff, mold.recorded, tx)
+        and editions.has(mold.edition)
+    })
+
+    kept_molds_by_staff =
+      tx.keeps_rule("staff add a mold to an edition, and it's never rewritten", molds_by_staff)
+    proved require kept_molds_by_staff
   }
 
   // A token may be revoked after its request has signed in.
@@ -34,4 +46,9 @@ pub State is saved_state.Stored {
     hash = user.key_hash else return
     if @holder_of(hash) != user.id { fail error.new(401, code: "token_revoked") }
   }
+}
+
+// Returns whether the signature is that of whoever is making this change, and they have the role.
+fn State.is_signed_as(self, role: Role, signature: Signature, tx: Tx) -> Bool {
+  signature.by == tx.user_id and signature.at == tx.now and @has_role(signature.by, role)
 }

@@ -9,12 +9,13 @@ import server/saved_state { Tx }
 import server/store
 import server/verbs
 import ./paging { Wanted }
-import ./rows { Cap, Edition, Name, Person, Role }
+import ./rows { Cap, Edition, Mold, Name, Person, Role, Signature }
 
 // Every table is keyed by an id from `tx.new_id()`, and so is in the order that rows were added.
 pub type State {
   people: store.Table<Text, Person, store.InMemory, PersonIndexes> = store.Table(),
   editions: store.Table<Text, Edition, store.InMemory, EditionIndexes> = store.Table(),
+  molds: store.Table<Text, Mold, store.InMemory, MoldIndexes> = store.Table(),
 }
 
 pub State is store.Tables
@@ -34,4 +35,10 @@ pub data EditionIndexes { artist: store.Index<Text> }
 
 pub EditionIndexes is store.Indexes<Text, Edition> {
   fn add_keys(edit self, _id: Text, edition: Edition) { @artist.add(edition.artist) }
+}
+
+pub data MoldIndexes { edition: store.Index<Text> }
+
+pub MoldIndexes is store.Indexes<Text, Mold> {
+  fn add_keys(edit self, _id: Text, mold: Mold) { @edition.add(mold.edition) }
 }

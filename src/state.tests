@@ -9,6 +9,7 @@ fn sample() -> State {
   state.add_person("wes", [:witness])
   state.add_person("dee", [:staff, :witness])
   state.editions.put("heron", edition_by("ann"))
+  state.molds.put("rubber", mold_by("sam"))
   state
 }
 
@@ -18,6 +19,12 @@ fn State.add_person(edit self, name: Name, roles: [Role]) {
 
 fn edition_by(artist: Str) -> Edition {
   Edition { title: "Heron", artist, entered_at: Moment.epoch(), cap: 2 }
+}
+
+fn signed(by: Str) -> Signature { Signature { by, at: Moment.epoch() } }
+
+fn mold_by(by: Str) -> Mold {
+  Mold { edition: "heron", label: "Rubber", recorded: signed(by) }
 }
 
 // Returns the name of the first rule that this edit of the sample breaks, or "none".
@@ -64,4 +71,16 @@ test "an artist has at most 10,000 editions" {
   for i in 0..10_000 { _ = state.add_edition(bo, "{i}", "Study", 1) }
   expect state.add_edition(bo, "one more", "Study", 1) fails error.Error { status: 409, .. }
   expect state.add_edition(ann, "one more", "Study", 1).artist == "ann"
+}
+
+test "staff add a mold to an edition, and it's never rewritten" {
+  rule = "staff add a mold to an edition, and it's never rewritten"
+  stray = Mold { ..mold_by("sam"), edition: "nothing" }
+  backdated = Mold { ..mold_by("sam"), recorded: Signature { by: "sam", at: Moment.epoch() - 1h } }
+  expect broken_rule("sam", state => state.molds.put("new", mold_by("sam"))) == "none"
+  expect broken_rule("sam", state => state.molds.put("new", each(mold_by("dee"), stray, backdated)))
+    == rule
+  expect broken_rule("ann", state => state.molds.put("new", mold_by("ann"))) == rule
+  expect broken_rule("dee", state => state.molds.put("rubber", mold_by("dee"))) == rule
+  expect broken_rule("sam", state => state.molds.remove("rubber")) == rule
 }
