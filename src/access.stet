@@ -82,3 +82,16 @@ pub fn State.molds_for(
   molds = @molds.all_with_key(it => it.edition, edition_id)
   molds.page(wanted.from, wanted.limit, (id, mold) => (id, mold))
 }
+
+// ## Pieces
+
+pub fn State.pieces_for(
+  self,
+  caller: SignedIn<Text>,
+  edition_id: Str,
+  wanted: Wanted,
+) -> store.Page<(Text, Piece)> {
+  _ = @edition_for(caller, edition_id)
+  pieces = @pieces.all_with_key(it => it.edition, edition_id)
+  pieces.page(wanted.from, wanted.limit, (id, piece) => (id, piece))
+}

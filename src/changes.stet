@@ -55,3 +55,29 @@ pub fn State.add_mold(edit self, tx: Tx, id: Str, edition_id: Str, label: Name) 
   @molds.insert(id, mold)
   mold
 }
+
+// ## Pieces
+
+pub fn State.record_piece(edit self, tx: Tx, id: Str, casting: Casting) -> Piece {
+  @require_role(tx.user_id, :staff)
+  mold = error.found(@molds.get(casting.mold))
+  edition = @editions.get(mold.edition) else panic("every mold has an edition")
+  if casting.mark is :numbered(number) and @times_issued(mold.edition, number) > 0 {
+    fail error.conflict("Number {number} has already been issued.", code: "number_taken")
+  }
+
+  if @total(mold.edition) >= edition.cap {
+    fail error.conflict("The edition has reached its cap of {edition.cap}.", code: "cap_reached")
+  }
+
+  piece = Piece {
+    edition: mold.edition,
+    mold: casting.mold,
+    mark: casting.mark,
+    note: casting.note,
+    recorded: sign(tx),
+  }
+
+  @pieces.insert(id, piece)
+  piece
+}

@@ -13,15 +13,26 @@ pub fn add_routes(edit router: http.Router<Text>) {
   router.write("POST /editions", add)
 }
 
-data EditionView is Json { id: Text, title: Text, artist: Named, entered_at: Moment, cap: Int }
+data EditionView is Json {
+  id: Text,
+  title: Text,
+  artist: Named,
+  entered_at: Moment,
+  cap: Int,
+  total: Int,
+  remaining: Int,
+}
 
 fn view(state: State, id: Str, edition: Edition) -> EditionView {
+  total = state.total(id)
   EditionView {
     id,
     title: edition.title,
     artist: named(state, edition.artist),
     entered_at: edition.entered_at,
     cap: edition.cap,
+    total,
+    remaining: edition.cap - total,
   }
 }
 

@@ -37,6 +37,14 @@ pub fn add_mold(staff: TestClient, edition: Str) -> Text {
   added_id(staff.post("/editions/{edition}/molds", `{"label":"Rubber"}`))
 }
 
+pub fn cast(staff: TestClient, mold: Str, number: Int) -> Reply {
+  staff.post("/molds/{mold}/casts", json.object().put("number", number).finish())
+}
+
+pub fn cast_proof(staff: TestClient, mold: Str) -> Reply {
+  staff.post("/molds/{mold}/proofs", `{}`)
+}
+
 // Ann is the artist of an edition that has one mold. Sam is on the staff, Wes is a witness, and Dee
 // does both of those jobs.
 pub data Foundry {

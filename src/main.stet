@@ -13,12 +13,14 @@ import server/saved_state
 import ./editions
 import ./molds
 import ./people
+import ./pieces
 import ./state { database, registrar_rank }
 
 fn add_routes(edit router: http.Router<Text>) {
   people.add_routes(edit router)
   editions.add_routes(edit router)
   molds.add_routes(edit router)
+  pieces.add_routes(edit router)
   router.health("/healthz", () => true)
 }
 

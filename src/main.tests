@@ -2,7 +2,7 @@
 import server/access_test { Customer }
 import server/request_search
 import server/scenarios
-import ./helpers { add_edition, add_mold, enroll, registrar, with_server }
+import ./helpers { add_edition, add_mold, added_id, cast, enroll, registrar, with_server }
 
 with scenarios
 
@@ -10,11 +10,12 @@ with scenarios
 fn set_up_artist(name: Str) -> Customer {
   (artist, founder) = (enroll(name, ["artist"]), enroll("{name}'s founder", ["staff"]))
   edition = add_edition(artist, 2)
-  _ = add_mold(founder, edition)
+  mold = add_mold(founder, edition)
+  _ = added_id(cast(founder, mold, 1))
   Customer {
     people: [artist],
     staff: [founder, registrar()],
-    staff_only: ["/people/*", "POST /editions/:id/molds"],
+    staff_only: ["/people/*", "POST /editions/:id/molds", "/molds/*"],
   }
 }
 

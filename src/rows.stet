@@ -6,6 +6,10 @@ pub type Name = Text
   where not unicode.trim(it).is_empty() and it.char_count() <= 200,
     "must be 1 to 200 characters, and not blank"
 
+pub type Words = Text
+  where not unicode.trim(it).is_empty() and it.char_count() <= 4_000,
+    "must be 1 to 4000 characters, and not blank"
+
 pub type Role = artist | staff | witness
 
 // Someone who does several jobs is still one Person, so they can't be their own witness.
@@ -19,3 +23,18 @@ pub data Edition { title: Name, artist: Text, entered_at: Moment, cap: Cap }
 pub data Signature { by: Text, at: Moment }
 
 pub data Mold { edition: Text, label: Name, recorded: Signature }
+
+pub type Number = Int where 1 <= it <= 1_000_000_000
+
+// What's stamped on a piece. An artist proof is outside the numbered run.
+pub type Mark = numbered(Number) | proof
+
+pub fn Mark.number(self) -> Number? {
+  if self is :numbered(number) { number } else { none }
+}
+
+// Anything that was cast from a mold.
+pub data Piece { edition: Text, mold: Text, mark: Mark, note: Words?, recorded: Signature }
+
+// What staff say of a new piece.
+pub data Casting { mold: Text, mark: Mark, note: Words? }

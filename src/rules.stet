@@ -4,7 +4,8 @@ part of state
 
 pub State is saved_state.Stored {
   fn rules(before: State, after: State, edit tx: Tx) {
-    State { people, editions, molds } = after  // A new table won't compile until it's listed here.
+    // A new table won't compile until it's listed here.
+    State { people, editions, molds, pieces } = after
 
     // ## People
     by_registrar = people.all_changes(before.people, (_, _, _) => tx.role == registrar_rank)
@@ -39,6 +40,40 @@ pub State is saved_state.Stored {
     kept_molds_by_staff =
       tx.keeps_rule("staff add a mold to an edition, and it's never rewritten", molds_by_staff)
     proved require kept_molds_by_staff
+
+    // ## Pieces
+    pieces_by_staff = pieces.all_changes(before.pieces, (_, was, now) => match (was, now) {
+      (none, some(piece)) => before.is_signed_as(:staff, piece.recorded, tx)
+        and molds.get(piece.mold)?.edition == piece.edition
+      else => true
+    })
+
+    kept_pieces_by_staff =
+      tx.keeps_rule("staff record a piece, in the edition of its mold", pieces_by_staff)
+    proved require kept_pieces_by_staff
+
+    pieces_stay = pieces.all_old_rows(before.pieces, _ => false)
+    kept_pieces_stay = tx.keeps_rule("a piece is never removed or rewritten", pieces_stay)
+    proved require kept_pieces_stay
+
+    numbers_unique = pieces.all_changes(before.pieces, (_, was, now) => match (was, now) {
+      (none, some(Piece { edition, mark: :numbered(number), .. })) =>
+        after.times_issued(edition, number) == 1
+      else => true
+    })
+
+    kept_numbers_unique = tx.keeps_rule("no number is issued twice", numbers_unique)
+    proved require kept_numbers_unique
+
+    within_cap = pieces.all_new_values(
+      before.pieces,
+      piece => piece.edition,
+      id => {
+        editions.get(id) is some(edition) and after.total(id) <= edition.cap
+      },
+    )
+    kept_within_cap = tx.keeps_rule("no edition goes over its cap", within_cap)
+    proved require kept_within_cap
   }
 
   // A token may be revoked after its request has signed in.

@@ -9,13 +9,14 @@ import server/saved_state { Tx }
 import server/store
 import server/verbs
 import ./paging { Wanted }
-import ./rows { Cap, Edition, Mold, Name, Person, Role, Signature }
+import ./rows { Cap, Casting, Edition, Mark, Mold, Name, Person, Piece, Role, Signature }
 
 // Every table is keyed by an id from `tx.new_id()`, and so is in the order that rows were added.
 pub type State {
   people: store.Table<Text, Person, store.InMemory, PersonIndexes> = store.Table(),
   editions: store.Table<Text, Edition, store.InMemory, EditionIndexes> = store.Table(),
   molds: store.Table<Text, Mold, store.InMemory, MoldIndexes> = store.Table(),
+  pieces: store.Table<Text, Piece, store.InMemory, PieceIndexes> = store.Table(),
 }
 
 pub State is store.Tables
@@ -41,4 +42,21 @@ pub data MoldIndexes { edition: store.Index<Text> }
 
 pub MoldIndexes is store.Indexes<Text, Mold> {
   fn add_keys(edit self, _id: Text, mold: Mold) { @edition.add(mold.edition) }
+}
+
+pub data PieceIndexes { edition: store.Index<Text>, number: store.Index<(Text, Int)> }
+
+pub PieceIndexes is store.Indexes<Text, Piece> {
+  fn add_keys(edit self, _id: Text, piece: Piece) {
+    @edition.add(piece.edition)
+    if piece.mark is :numbered(number) { @number.add_unique((piece.edition, number)) }
+  }
+}
+
+// How many of an edition's pieces count against its cap.
+pub fn State.total(self, edition_id: Str) -> Int { @pieces.count_by(it => it.edition, edition_id) }
+
+// How many of an edition's pieces have borne this number.
+fn State.times_issued(self, edition_id: Str, number: Int) -> Int {
+  @pieces.count_by(it => it.number, (edition_id, number))
 }

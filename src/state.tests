@@ -10,6 +10,7 @@ fn sample() -> State {
   state.add_person("dee", [:staff, :witness])
   state.editions.put("heron", edition_by("ann"))
   state.molds.put("rubber", mold_by("sam"))
+  state.pieces.put("first", piece_by("sam", :numbered(1)))
   state
 }
 
@@ -25,6 +26,10 @@ fn signed(by: Str) -> Signature { Signature { by, at: Moment.epoch() } }
 
 fn mold_by(by: Str) -> Mold {
   Mold { edition: "heron", label: "Rubber", recorded: signed(by) }
+}
+
+fn piece_by(by: Str, mark: Mark) -> Piece {
+  Piece { edition: "heron", mold: "rubber", mark, note: none, recorded: signed(by) }
 }
 
 // Returns the name of the first rule that this edit of the sample breaks, or "none".
@@ -83,4 +88,35 @@ test "staff add a mold to an edition, and it's never rewritten" {
   expect broken_rule("ann", state => state.molds.put("new", mold_by("ann"))) == rule
   expect broken_rule("dee", state => state.molds.put("rubber", mold_by("dee"))) == rule
   expect broken_rule("sam", state => state.molds.remove("rubber")) == rule
+}
+
+test "staff record a piece, in the edition of its mold" {
+  rule = "staff record a piece, in the edition of its mold"
+  proof = piece_by("sam", :proof)
+  expect broken_rule("sam", state => state.pieces.put("new", proof)) == "none"
+  expect broken_rule("dee", state => state.pieces.put("new", proof)) == rule
+  expect broken_rule("ann", state => state.pieces.put("new", piece_by("ann", :proof))) == rule
+  stray = each(Piece { ..proof, mold: "nothing" }, Piece { ..proof, edition: "another" })
+  expect broken_rule("sam", state => state.pieces.put("new", stray)) == rule
+}
+
+test "a piece is never removed or rewritten" {
+  rule = "a piece is never removed or rewritten"
+  expect broken_rule("sam", state => state.pieces.remove("first")) == rule
+  expect broken_rule("sam", state => state.pieces.put("first", piece_by("sam", :numbered(2))))
+    == rule
+}
+
+test "no number is issued twice" {
+  expect broken_rule("sam", state => state.pieces.put("new", piece_by("sam", :numbered(1))))
+    == "no number is issued twice"
+}
+
+test "no edition goes over its cap" {
+  broken = broken_rule("sam", state => {
+    state.pieces.put("second", piece_by("sam", :numbered(2)))
+    state.pieces.put("third", piece_by("sam", :proof))
+  })
+
+  expect broken == "no edition goes over its cap"
 }

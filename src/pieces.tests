@@ -1,0 +1,71 @@
+import tasks
+import server/scenarios
+import ./helpers { add_edition, add_mold, cast, cast_proof, enroll, refusal, with_foundry }
+
+with scenarios
+
+test "staff record casts and proofs, and the artist reviews them in order" {
+  with_foundry(cap: 8, it => {
+    seventh = it.sam.post("/molds/{it.mold}/casts", `{"number":7,"note":"green patina"}`)
+    expect seventh.status() == 201
+    expect seventh.text_at("kind") == "numbered" and seventh.int_at("number") == 7
+    expect seventh.text_at("note") == "green patina"
+    expect cast_proof(it.dee, it.mold).status() == 201
+
+    pieces = it.ann.get("/editions/{it.edition}/pieces")
+    expect pieces.int_at("items.size") == 2 and pieces.json_at("items.0") == seventh.body
+    expect pieces.text_at("items.1.kind") == "proof"
+    expect pieces.text_at("items.1.recorded.by.name") == "Dee"
+    expect enroll("Bo", ["artist"]).get("/editions/{it.edition}/pieces").status() == 404
+  })
+}
+
+test "a number is issued once in an edition, whichever mold is used" {
+  with_foundry(cap: 8, it => {
+    expect cast(it.sam, it.mold, 1).status() == 201
+    expect refusal(cast(it.sam, it.mold, 1)) == "409 number_taken"
+    expect refusal(cast(it.dee, add_mold(it.sam, it.edition), 1)) == "409 number_taken"
+    expect cast(it.sam, add_mold(it.sam, add_edition(it.ann, 8)), 1).status() == 201
+  })
+}
+
+test "casts and proofs count together against the cap" {
+  with_foundry(cap: 3, it => {
+    spare = add_mold(it.sam, it.edition)
+    expect cast(it.sam, it.mold, 1).status() == 201
+    expect cast_proof(it.sam, it.mold).status() == 201
+    expect it.ann.get("/editions/{it.edition}").int_at("remaining") == 1
+    expect cast_proof(it.sam, spare).status() == 201
+
+    expect refusal(cast(it.sam, spare, 2)) == "409 cap_reached"
+    expect refusal(cast_proof(it.sam, it.mold)) == "409 cap_reached"
+    edition = it.ann.get("/editions/{it.edition}")
+    expect edition.int_at("total") == 3 and edition.int_at("remaining") == 0
+  })
+}
+
+test "a piece needs a mold, a number from 1 up, and someone on the staff" {
+  with_foundry(cap: 3, it => {
+    expect cast(it.sam, "nothing", 1).status() == 404
+    for number in [0, -1, 1_000_000_001] { expect cast(it.sam, it.mold, number).status() == 400 }
+    expect it.sam.post("/molds/{it.mold}/proofs", `{"number":1}`).status() == 400
+    for client in [it.ann, it.wes] {
+      expect refusal(cast(client, it.mold, 1)) == "403 wrong_role"
+      expect refusal(cast_proof(client, it.mold)) == "403 wrong_role"
+    }
+  })
+}
+
+test "when staff race for a number or for the last place, only one gets it" {
+  with_foundry(cap: 2, it => {
+    staff = [it.sam, it.dee]
+    simulate(only: [], () => {
+      for_number = tasks.map_index(2, i => cast(staff[i], it.mold, 1).status())
+      expect for_number.sorted() == [201, 409]
+
+      (numbered, proof) =
+        tasks.all(() => cast(it.sam, it.mold, 2), () => cast_proof(it.dee, it.mold))
+      expect [numbered.status(), proof.status()].sorted() == [201, 409]
+    })
+  })
+}
