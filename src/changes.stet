@@ -3,6 +3,8 @@ part of state
 
 fn sign(tx: Tx) -> Signature { Signature { by: tx.user_id, at: tx.now } }
 
+fn statement(tx: Tx, text: Words) -> Statement { Statement { text, signed: sign(tx) } }
+
 // ## People
 
 pub fn State.enroll(edit self, tx: Tx, id: Str, take person: Person) {
@@ -66,7 +68,7 @@ pub fn State.record_piece(edit self, tx: Tx, id: Str, casting: Casting) -> Piece
     fail error.conflict("Number {number} has already been issued.", code: "number_taken")
   }
 
-  if @total(mold.edition) >= edition.cap {
+  if casting.failure is none and @total(mold.edition) >= edition.cap {
     fail error.conflict("The edition has reached its cap of {edition.cap}.", code: "cap_reached")
   }
 
@@ -76,8 +78,23 @@ pub fn State.record_piece(edit self, tx: Tx, id: Str, casting: Casting) -> Piece
     mark: casting.mark,
     note: casting.note,
     recorded: sign(tx),
+    failure: casting.failure.map(reason => statement(tx, reason)),
   }
 
   @pieces.insert(id, piece)
+  piece
+}
+
+// Records that a cast or a proof turned out to have failed, and was destroyed. That frees its place
+// under the cap, but not its number.
+pub fn State.record_failure(edit self, tx: Tx, id: Str, reason: Words) -> Piece {
+  @require_role(tx.user_id, :staff)
+  var piece = error.found(@pieces.get(id))
+  if piece.failure is not none {
+    fail error.conflict("That piece is already recorded as destroyed.", code: "already_destroyed")
+  }
+
+  piece.failure = statement(tx, reason)
+  @pieces.put(id, piece)
   piece
 }

@@ -45,6 +45,10 @@ pub fn cast_proof(staff: TestClient, mold: Str) -> Reply {
   staff.post("/molds/{mold}/proofs", `{}`)
 }
 
+pub fn record_failure(staff: TestClient, piece: Str) -> Reply {
+  staff.post("/pieces/{piece}/failure", `{"reason":"Cracked, and melted down."}`)
+}
+
 // Ann is the artist of an edition that has one mold. Sam is on the staff, Wes is a witness, and Dee
 // does both of those jobs.
 pub data Foundry {

@@ -2,7 +2,9 @@
 import server/access_test { Customer }
 import server/request_search
 import server/scenarios
-import ./helpers { add_edition, add_mold, added_id, cast, enroll, registrar, with_server }
+import ./helpers {
+  add_edition, add_mold, added_id, cast, enroll, record_failure, registrar, with_server,
+}
 
 with scenarios
 
@@ -11,11 +13,12 @@ fn set_up_artist(name: Str) -> Customer {
   (artist, founder) = (enroll(name, ["artist"]), enroll("{name}'s founder", ["staff"]))
   edition = add_edition(artist, 2)
   mold = add_mold(founder, edition)
-  _ = added_id(cast(founder, mold, 1))
+  expect record_failure(founder, added_id(cast(founder, mold, 1))).status() == 200
+  _ = added_id(cast(founder, mold, 2))
   Customer {
     people: [artist],
     staff: [founder, registrar()],
-    staff_only: ["/people/*", "POST /editions/:id/molds", "/molds/*"],
+    staff_only: ["/people/*", "POST /editions/:id/molds", "/molds/*", "/pieces/*"],
   }
 }
 

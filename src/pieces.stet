@@ -3,17 +3,19 @@ import json { Json }
 import server/http { Created, Reply, Request, Response, SignedIn }
 import server/verbs { Verbs }
 import ./paging { Listing, Wanted, listing }
-import ./rows { Casting, Number, Piece, Words }
+import ./rows { Casting, Mark, Number, Piece, Words }
 import ./state { database, State }
-import ./views { SignatureView, signature_view }
+import ./views { SignatureView, StatementView, signature_view, statement_view }
 
 pub fn add_routes(edit router: http.Router<Text>) {
   router.read("GET /editions/:id/pieces", list)
   router.write("POST /molds/:id/casts", record_cast)
   router.write("POST /molds/:id/proofs", record_proof)
+  router.write("POST /molds/:id/failures", record_failed_cast)
+  router.write("POST /pieces/:id/failure", record_later_failure)
 }
 
-type Kind = numbered | proof
+type Kind = numbered | proof | unmarked
 
 data PieceView is Json {
   id: Text,
@@ -23,6 +25,7 @@ data PieceView is Json {
   number: Int?,
   note: Text?,
   recorded: SignatureView,
+  failure: StatementView?,
 }
 
 fn view(state: State, id: Str, piece: Piece) -> PieceView {
@@ -33,10 +36,12 @@ fn view(state: State, id: Str, piece: Piece) -> PieceView {
     kind: match piece.mark {
       :numbered(_) => :numbered
       :proof => :proof
+      :unmarked => :unmarked
     },
     number: piece.mark.number(),
     note: piece.note,
     recorded: signature_view(state, piece.recorded),
+    failure: piece.failure.map(failure => statement_view(state, failure)),
   }
 }
 
@@ -64,4 +69,31 @@ data NewProof is Json { note: Words? }
 
 fn record_proof(caller: SignedIn<Text>, request: Request, id: Str, new: NewProof) -> Response {
   record(caller, request, Casting { mold: id, mark: :proof, note: new.note })
+}
+
+// `number` is the one that the cast bore, if it had been given one.
+data FailedCast is Json { reason: Words, number: Number? }
+
+fn record_failed_cast(
+  caller: SignedIn<Text>,
+  request: Request,
+  id: Str,
+  new: FailedCast,
+) -> Response {
+  mark: Mark = if new.number is some(number) { :numbered(number) } else { :unmarked }
+  record(caller, request, Casting { mold: id, mark, failure: new.reason })
+}
+
+data LaterFailure is Json { reason: Words }
+
+fn record_later_failure(
+  caller: SignedIn<Text>,
+  request: Request,
+  id: Str,
+  new: LaterFailure,
+) -> Response {
+  database.write(request, caller, (state, tx) => {
+    piece = state.record_failure(tx, id, new.reason)
+    http.json_of(200, view(state, id, piece))
+  })
 }

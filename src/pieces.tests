@@ -1,6 +1,8 @@
 import tasks
 import server/scenarios
-import ./helpers { add_edition, add_mold, cast, cast_proof, enroll, refusal, with_foundry }
+import ./helpers {
+  add_edition, add_mold, added_id, cast, cast_proof, enroll, record_failure, refusal, with_foundry,
+}
 
 with scenarios
 
@@ -67,5 +69,55 @@ test "when staff race for a number or for the last place, only one gets it" {
         tasks.all(() => cast(it.sam, it.mold, 2), () => cast_proof(it.dee, it.mold))
       expect [numbered.status(), proof.status()].sorted() == [201, 409]
     })
+  })
+}
+
+test "a destroyed cast frees its place under the cap, but never its number" {
+  with_foundry(cap: 1, it => {
+    first = added_id(cast(it.sam, it.mold, 1))
+    failed = record_failure(it.dee, first)
+    expect failed.status() == 200 and failed.int_at("number") == 1
+    expect failed.text_at("recorded.by.name") == "Sam"
+      and failed.text_at("failure.by.name") == "Dee"
+
+    expect refusal(cast(it.sam, it.mold, 1)) == "409 number_taken"
+    expect cast(it.sam, it.mold, 2).status() == 201
+    expect it.ann.get("/editions/{it.edition}/pieces").json_at("items.0") == failed.body
+  })
+}
+
+test "a destroyed proof frees one place, however often that's recorded" {
+  with_foundry(cap: 1, it => {
+    proof = added_id(cast_proof(it.sam, it.mold))
+    expect record_failure(it.sam, proof).status() == 200
+    expect refusal(record_failure(it.dee, proof)) == "409 already_destroyed"
+    expect cast_proof(it.sam, it.mold).status() == 201
+    expect refusal(cast_proof(it.sam, it.mold)) == "409 cap_reached"
+  })
+}
+
+test "a cast that failed at once isn't counted, but uses up any number that it bore" {
+  with_foundry(cap: 1, it => {
+    failures = "/molds/{it.mold}/failures"
+    expect it.sam.post(failures, `{"reason":"Short pour.","number":1}`).status() == 201
+    expect refusal(cast(it.sam, it.mold, 1)) == "409 number_taken"
+    expect cast(it.sam, it.mold, 2).status() == 201
+    expect refusal(it.sam.post(failures, `{"reason":"Short pour.","number":2}`))
+      == "409 number_taken"
+
+    unmarked = it.sam.post(failures, `{"reason":"Short pour."}`)
+    expect unmarked.status() == 201 and unmarked.text_at("kind") == "unmarked"
+    expect it.ann.get("/editions/{it.edition}").int_at("total") == 1
+  })
+}
+
+test "a failure needs a piece, a reason and someone on the staff" {
+  with_foundry(cap: 1, it => {
+    piece = added_id(cast(it.sam, it.mold, 1))
+    expect record_failure(it.sam, "nothing").status() == 404
+    expect it.sam.post("/pieces/{piece}/failure", `{"reason":" "}`).status() == 400
+    for client in [it.ann, it.wes] {
+      expect refusal(record_failure(client, piece)) == "403 wrong_role"
+    }
   })
 }

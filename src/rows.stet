@@ -22,19 +22,31 @@ pub data Edition { title: Name, artist: Text, entered_at: Moment, cap: Cap }
 // Who made an entry, and when.
 pub data Signature { by: Text, at: Moment }
 
+// An entry in which someone says what they did or saw.
+pub data Statement { text: Words, signed: Signature }
+
 pub data Mold { edition: Text, label: Name, recorded: Signature }
 
 pub type Number = Int where 1 <= it <= 1_000_000_000
 
-// What's stamped on a piece. An artist proof is outside the numbered run.
-pub type Mark = numbered(Number) | proof
+// What's stamped on a piece. An artist proof is outside the numbered run, and only a cast that
+// failed before it was stamped is unmarked.
+pub type Mark = numbered(Number) | proof | unmarked
 
 pub fn Mark.number(self) -> Number? {
   if self is :numbered(number) { number } else { none }
 }
 
-// Anything that was cast from a mold.
-pub data Piece { edition: Text, mold: Text, mark: Mark, note: Words?, recorded: Signature }
+// Anything that was cast from a mold. A `failure` says that it failed and was destroyed.
+pub data Piece {
+  edition: Text,
+  mold: Text,
+  mark: Mark,
+  note: Words?,
+  recorded: Signature,
+  failure: Statement?,
+} where mark is not :unmarked or failure is not none
 
 // What staff say of a new piece.
-pub data Casting { mold: Text, mark: Mark, note: Words? }
+pub data Casting { mold: Text, mark: Mark, note: Words? = none, failure: Words? = none }
+  where mark is not :unmarked or failure is not none

@@ -52,9 +52,25 @@ pub State is saved_state.Stored {
       tx.keeps_rule("staff record a piece, in the edition of its mold", pieces_by_staff)
     proved require kept_pieces_by_staff
 
-    pieces_stay = pieces.all_old_rows(before.pieces, _ => false)
-    kept_pieces_stay = tx.keeps_rule("a piece is never removed or rewritten", pieces_stay)
+    pieces_stay = pieces.all_changes(before.pieces, (_, was, now) => match (was, now) {
+      (none, _) => true
+      (some(_), none) => false
+      (some(earlier), some(piece)) => earlier.failure is none
+        and piece.failure is some(failure)
+        and piece == Piece { ..earlier, failure }
+    })
+
+    kept_pieces_stay =
+      tx.keeps_rule("a piece stays as it was recorded, unless it fails", pieces_stay)
     proved require kept_pieces_stay
+
+    failures_by_staff = pieces.all_changes(before.pieces, (_, _, now) => match now?.failure {
+      some(failure) => before.is_signed_as(:staff, failure.signed, tx)
+      none => true
+    })
+
+    kept_failures_by_staff = tx.keeps_rule("staff record a failure", failures_by_staff)
+    proved require kept_failures_by_staff
 
     numbers_unique = pieces.all_changes(before.pieces, (_, was, now) => match (was, now) {
       (none, some(Piece { edition, mark: :numbered(number), .. })) =>
@@ -65,13 +81,12 @@ pub State is saved_state.Stored {
     kept_numbers_unique = tx.keeps_rule("no number is issued twice", numbers_unique)
     proved require kept_numbers_unique
 
-    within_cap = pieces.all_new_values(
-      before.pieces,
-      piece => piece.edition,
-      id => {
+    within_cap = pieces.all_changes(before.pieces, (_, _, now) => match now {
+      some(Piece { edition: id, failure: none, .. }) =>
         editions.get(id) is some(edition) and after.total(id) <= edition.cap
-      },
-    )
+      else => true
+    })
+
     kept_within_cap = tx.keeps_rule("no edition goes over its cap", within_cap)
     proved require kept_within_cap
   }

@@ -9,7 +9,9 @@ import server/saved_state { Tx }
 import server/store
 import server/verbs
 import ./paging { Wanted }
-import ./rows { Cap, Casting, Edition, Mark, Mold, Name, Person, Piece, Role, Signature }
+import ./rows {
+  Cap, Casting, Edition, Mark, Mold, Name, Person, Piece, Role, Signature, Statement, Words,
+}
 
 // Every table is keyed by an id from `tx.new_id()`, and so is in the order that rows were added.
 pub type State {
@@ -44,19 +46,24 @@ pub MoldIndexes is store.Indexes<Text, Mold> {
   fn add_keys(edit self, _id: Text, mold: Mold) { @edition.add(mold.edition) }
 }
 
-pub data PieceIndexes { edition: store.Index<Text>, number: store.Index<(Text, Int)> }
+pub data PieceIndexes {
+  edition: store.Index<Text>,
+  counted: store.Index<Text>,
+  number: store.Index<(Text, Int)>,
+}
 
 pub PieceIndexes is store.Indexes<Text, Piece> {
   fn add_keys(edit self, _id: Text, piece: Piece) {
     @edition.add(piece.edition)
+    if piece.failure is none { @counted.add(piece.edition) }
     if piece.mark is :numbered(number) { @number.add_unique((piece.edition, number)) }
   }
 }
 
 // How many of an edition's pieces count against its cap.
-pub fn State.total(self, edition_id: Str) -> Int { @pieces.count_by(it => it.edition, edition_id) }
+pub fn State.total(self, edition_id: Str) -> Int { @pieces.count_by(it => it.counted, edition_id) }
 
-// How many of an edition's pieces have borne this number.
+// How many of an edition's pieces have borne this number, including those that were destroyed.
 fn State.times_issued(self, edition_id: Str, number: Int) -> Int {
   @pieces.count_by(it => it.number, (edition_id, number))
 }

@@ -11,6 +11,7 @@ fn sample() -> State {
   state.editions.put("heron", edition_by("ann"))
   state.molds.put("rubber", mold_by("sam"))
   state.pieces.put("first", piece_by("sam", :numbered(1)))
+  state.pieces.put("cracked", piece_by("sam", :numbered(5)).failed("sam"))
   state
 }
 
@@ -29,8 +30,12 @@ fn mold_by(by: Str) -> Mold {
 }
 
 fn piece_by(by: Str, mark: Mark) -> Piece {
-  Piece { edition: "heron", mold: "rubber", mark, note: none, recorded: signed(by) }
+  Piece { edition: "heron", mold: "rubber", mark, note: none, recorded: signed(by), failure: none }
 }
+
+fn stated(by: Str) -> Statement { Statement { text: "I saw it.", signed: signed(by) } }
+
+fn Piece.failed(self, by: Str) -> Piece { Piece { ..self, failure: stated(by) } }
 
 // Returns the name of the first rule that this edit of the sample breaks, or "none".
 fn broken_rule(user_id: Str, make_edit: fn(edit State)) -> Text {
@@ -100,16 +105,27 @@ test "staff record a piece, in the edition of its mold" {
   expect broken_rule("sam", state => state.pieces.put("new", stray)) == rule
 }
 
-test "a piece is never removed or rewritten" {
-  rule = "a piece is never removed or rewritten"
-  expect broken_rule("sam", state => state.pieces.remove("first")) == rule
-  expect broken_rule("sam", state => state.pieces.put("first", piece_by("sam", :numbered(2))))
+test "a piece stays as it was recorded, unless it fails" {
+  rule = "a piece stays as it was recorded, unless it fails"
+  (first, fifth) = (piece_by("sam", :numbered(1)), piece_by("sam", :numbered(5)))
+  second = piece_by("sam", :numbered(2))
+  expect broken_rule("dee", state => state.pieces.put("first", first.failed("dee"))) == "none"
+  expect broken_rule("sam", state => state.pieces.remove(each("first", "cracked"))) == rule
+  expect broken_rule("sam", state => state.pieces.put("first", each(second, second.failed("sam"))))
+    == rule
+  expect broken_rule("dee", state => state.pieces.put("cracked", each(fifth, fifth.failed("dee"))))
     == rule
 }
 
+test "staff record a failure" {
+  (user, signer) = each(("ann", "ann"), ("dee", "sam"))
+  failed = piece_by("sam", :numbered(1)).failed(signer)
+  expect broken_rule(user, state => state.pieces.put("first", failed)) == "staff record a failure"
+}
+
 test "no number is issued twice" {
-  expect broken_rule("sam", state => state.pieces.put("new", piece_by("sam", :numbered(1))))
-    == "no number is issued twice"
+  again = piece_by("sam", each(Mark.numbered(1), :numbered(5)))
+  expect broken_rule("sam", state => state.pieces.put("new", again)) == "no number is issued twice"
 }
 
 test "no edition goes over its cap" {
