@@ -12,6 +12,6 @@
 2. An edition never has more casts and proofs than its cap. Only failures recorded as destroyed are left out.
 3. A mold is retired only when a witness confirms its destruction, and that witness isn't the person who reported it.
 4. Nothing is cast from a retired mold, and it stays retired.
-5. What has been entered in a register is never lost or rewritten, and names who entered it.
+5. What has been entered in a register is never lost or rewritten, and names who entered it. The one exception is a cap that's corrected before anything is cast.
 6. Only an edition's artist sets its cap, and only foundry staff record its molds and pieces.
 7. An artist never sees another artist's editions, unless they also work as staff or as a witness.

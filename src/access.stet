@@ -45,15 +45,19 @@ pub fn State.people_for(self, _: Registrar, wanted: Wanted) -> store.Page<(Text,
 
 // ## Editions
 
-// An edition that the caller may not review gets 404, as if it didn't exist.
-pub fn State.edition_for(self, caller: SignedIn<Text>, id: Str) -> Edition {
+// An edition that this person may not review gets 404, as if it didn't exist.
+fn State.reviewable_edition(self, person_id: Str, id: Str) -> Edition {
   claim if succeeds { @editions.row(id) == result }
-  claim if succeeds { result.artist == caller.id or @has_role(caller.id, :staff) }
+  claim if succeeds { result.artist == person_id or @has_role(person_id, :staff) }
 
   edition = error.found(@editions.get(id))
-  is_own = edition.artist == caller.id and @has_role(caller.id, :artist)
-  if not (is_own or @has_role(caller.id, :staff)) { fail error.not_found() }
+  is_own = edition.artist == person_id and @has_role(person_id, :artist)
+  if not (is_own or @has_role(person_id, :staff)) { fail error.not_found() }
   edition
+}
+
+pub fn State.edition_for(self, caller: SignedIn<Text>, id: Str) -> Edition {
+  @reviewable_edition(caller.id, id)
 }
 
 pub fn State.editions_for(

@@ -47,6 +47,22 @@ pub fn State.add_edition(edit self, tx: Tx, id: Str, title: Name, cap: Cap) -> E
   edition
 }
 
+pub fn State.correct_cap(edit self, tx: Tx, id: Str, cap: Cap) -> Edition {
+  @require_role(tx.user_id, :artist)
+  var edition = @reviewable_edition(tx.user_id, id)
+  if edition.artist != tx.user_id {
+    fail error.forbidden("Only an edition's artist may set its cap.", code: "not_its_artist")
+  }
+
+  if @has_pieces(id) {
+    fail error.conflict("The cap is fixed, since casting has begun.", code: "cap_fixed")
+  }
+
+  edition.cap = cap
+  @editions.put(id, edition)
+  edition
+}
+
 // ## Molds
 
 pub fn State.add_mold(edit self, tx: Tx, id: Str, edition_id: Str, label: Name) -> Mold {

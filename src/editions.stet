@@ -11,6 +11,7 @@ pub fn add_routes(edit router: http.Router<Text>) {
   router.read("GET /editions", list)
   router.read("GET /editions/:id", show)
   router.write("POST /editions", add)
+  router.write("PUT /editions/:id/cap", correct_cap)
 }
 
 data EditionView is Json {
@@ -53,5 +54,14 @@ fn add(caller: SignedIn<Text>, request: Request, new: NewEdition) -> Response {
     id = tx.new_id()
     edition = state.add_edition(tx, id, new.title, new.cap)
     Created(view(state, id, edition)).respond()
+  })
+}
+
+data NewCap is Json { cap: Cap }
+
+fn correct_cap(caller: SignedIn<Text>, request: Request, id: Str, new: NewCap) -> Response {
+  database.write(request, caller, (state, tx) => {
+    edition = state.correct_cap(tx, id, new.cap)
+    http.json_of(200, view(state, id, edition))
   })
 }

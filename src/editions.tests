@@ -1,5 +1,9 @@
+import tasks
 import server/scenarios
-import ./helpers { add_edition, enroll, id_of, refusal, registrar, with_server }
+import ./helpers {
+  add_edition, added_id, cast, enroll, id_of, record_failure, refusal, registrar, with_foundry,
+  with_server,
+}
 
 with scenarios
 
@@ -59,5 +63,42 @@ test "someone who loses a role can't see its rows, even by repeating a request" 
     expect registrar().put("/people/{id_of(ann)}/roles", `{"roles":[]}`).status() == 200
     expect ann.get("/editions/{edition}").status() == 404
     expect refusal(ann.post("/editions", `{"title":"Heron","cap":8}`)) == "409 already_done"
+  })
+}
+
+test "the artist can correct the cap until something is cast" {
+  with_foundry(cap: 80, it => {
+    path = "/editions/{it.edition}/cap"
+    expect it.ann.put(path, `{"cap":8}`).int_at("remaining") == 8
+
+    first = added_id(cast(it.sam, it.mold, 1))
+    expect refusal(it.ann.put(path, `{"cap":9}`)) == "409 cap_fixed"
+    expect record_failure(it.sam, first).status() == 200
+    expect refusal(it.ann.put(path, `{"cap":7}`)) == "409 cap_fixed"
+    expect it.ann.get("/editions/{it.edition}").int_at("cap") == 8
+  })
+}
+
+test "nobody else can correct the cap" {
+  with_foundry(cap: 8, it => {
+    path = "/editions/{it.edition}/cap"
+    expect refusal(it.sam.put(path, `{"cap":9}`)) == "403 wrong_role"
+    expect refusal(enroll("Bo", ["artist"]).put(path, `{"cap":9}`)) == "404 not_found"
+    expect refusal(enroll("Cy", ["artist", "staff"]).put(path, `{"cap":9}`)) == "403 not_its_artist"
+  })
+}
+
+test "a cap that's lowered while staff are casting is never exceeded" {
+  with_foundry(cap: 2, it => {
+    (corrected, casts) = simulate(
+      only: [],
+      () => tasks.all(
+        () => it.ann.put("/editions/{it.edition}/cap", `{"cap":1}`).status(),
+        () => tasks.map_index(2, i => cast(it.sam, it.mold, i + 1).status()),
+      ),
+    )
+
+    expect corrected is 200 | 409
+    expect casts.sorted() == if corrected == 200 { [201, 409] } else { [201, 201] }
   })
 }

@@ -11,6 +11,7 @@ with scenarios
 // The customers who are kept apart are artists.
 fn set_up_artist(name: Str) -> Customer {
   (artist, founder) = (enroll(name, ["artist"]), enroll("{name}'s founder", ["staff"]))
+  _ = add_edition(artist, 1)  // Nothing is cast from this one, so its cap can be corrected.
   edition = add_edition(artist, 2)
   mold = add_mold(founder, edition)
   expect record_failure(founder, added_id(cast(founder, mold, 1))).status() == 200

@@ -25,8 +25,15 @@ pub State is saved_state.Stored {
     kept_by_artist = tx.keeps_rule("only its artist enters an edition", by_artist)
     proved require kept_by_artist
 
-    editions_stay = editions.all_old_rows(before.editions, _ => false)
-    kept_editions_stay = tx.keeps_rule("an edition is never rewritten", editions_stay)
+    editions_stay = editions.all_changes(before.editions, (id, was, now) => match (was, now) {
+      (none, _) => true
+      (some(_), none) => false
+      (some(earlier), some(edition)) =>
+        edition == Edition { ..earlier, cap: edition.cap } and not after.has_pieces(id)
+    })
+
+    kept_editions_stay =
+      tx.keeps_rule("only an edition's cap changes, and only before casting", editions_stay)
     proved require kept_editions_stay
 
     // ## Molds

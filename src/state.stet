@@ -60,6 +60,10 @@ pub PieceIndexes is store.Indexes<Text, Piece> {
   }
 }
 
+fn State.has_pieces(self, edition_id: Str) -> Bool {
+  @pieces.count_by(it => it.edition, edition_id) > 0
+}
+
 // How many of an edition's pieces count against its cap.
 pub fn State.total(self, edition_id: Str) -> Int { @pieces.count_by(it => it.counted, edition_id) }
 

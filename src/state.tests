@@ -8,7 +8,7 @@ fn sample() -> State {
   state.add_person("sam", [:staff])
   state.add_person("wes", [:witness])
   state.add_person("dee", [:staff, :witness])
-  state.editions.put("heron", edition_by("ann"))
+  for id in ["heron", "uncast"] { state.editions.put(id, edition_by("ann")) }
   state.molds.put("rubber", mold_by("sam"))
   state.pieces.put("first", piece_by("sam", :numbered(1)))
   state.pieces.put("cracked", piece_by("sam", :numbered(5)).failed("sam"))
@@ -69,9 +69,13 @@ test "only its artist enters an edition" {
     == "only its artist enters an edition"
 }
 
-test "an edition is never rewritten" {
-  expect broken_rule("bo", state => state.editions.put("heron", edition_by("bo")))
-    == "an edition is never rewritten"
+test "only an edition's cap changes, and only before casting" {
+  rule = "only an edition's cap changes, and only before casting"
+  raised = Edition { ..edition_by("ann"), cap: 3 }
+  expect broken_rule("ann", state => state.editions.put("uncast", raised)) == "none"
+  expect broken_rule("ann", state => state.editions.put("heron", raised)) == rule
+  expect broken_rule("bo", state => state.editions.put(each("heron", "uncast"), edition_by("bo")))
+    == rule
 }
 
 test "an artist has at most 10,000 editions" {
