@@ -99,3 +99,33 @@ pub fn State.pieces_for(
   pieces = @pieces.all_with_key(it => it.edition, edition_id)
   pieces.page(wanted.from, wanted.limit, (id, piece) => (id, piece))
 }
+
+// ## Reports
+
+pub fn State.reports_for(
+  self,
+  caller: SignedIn<Text>,
+  edition_id: Str,
+  wanted: Wanted,
+) -> store.Page<(Text, Report)> {
+  _ = @edition_for(caller, edition_id)
+  reports = @reports.all_with_key(it => it.edition, edition_id)
+  reports.page(wanted.from, wanted.limit, (id, report) => (id, report))
+}
+
+pub fn State.pending_reports_for(
+  self,
+  caller: SignedIn<Text>,
+  wanted: Wanted,
+) -> store.Page<(Text, Report)> {
+  if not @has_role(caller.id, :staff) { @require_role(caller.id, :witness) }
+  reports = @reports.all_with_key(it => it.is_pending, true)
+  reports.page(wanted.from, wanted.limit, (id, report) => (id, report))
+}
+
+// Returns the edition's title and the mold's label, which go with a report to whoever may see it.
+pub fn State.subject_of(self, report: Report) -> (Text, Text) {
+  edition = @editions.get(report.edition) else panic("every report has an edition")
+  mold = @molds.get(report.mold) else panic("every report has a mold")
+  (edition.title, mold.label)
+}

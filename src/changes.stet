@@ -74,11 +74,21 @@ pub fn State.add_mold(edit self, tx: Tx, id: Str, edition_id: Str, label: Name) 
   mold
 }
 
+fn State.mold_in_use(self, id: Str) -> Mold {
+  mold = error.found(@molds.get(id))
+  match @mold_status(id) {
+    :in_use => mold
+    :reported_destroyed =>
+      fail error.conflict("That mold is reported destroyed.", code: "mold_reported_destroyed")
+    :retired => fail error.conflict("That mold is retired.", code: "mold_retired")
+  }
+}
+
 // ## Pieces
 
 pub fn State.record_piece(edit self, tx: Tx, id: Str, casting: Casting) -> Piece {
   @require_role(tx.user_id, :staff)
-  mold = error.found(@molds.get(casting.mold))
+  mold = @mold_in_use(casting.mold)
   edition = @editions.get(mold.edition) else panic("every mold has an edition")
   if casting.mark is :numbered(number) and @times_issued(mold.edition, number) > 0 {
     fail error.conflict("Number {number} has already been issued.", code: "number_taken")
@@ -113,4 +123,42 @@ pub fn State.record_failure(edit self, tx: Tx, id: Str, reason: Words) -> Piece 
   piece.failure = statement(tx, reason)
   @pieces.put(id, piece)
   piece
+}
+
+// ## Reports
+
+pub fn State.report_destruction(
+  edit self,
+  tx: Tx,
+  id: Str,
+  mold_id: Str,
+  account: Words,
+) -> Report {
+  @require_role(tx.user_id, :staff)
+  edition = @mold_in_use(mold_id).edition
+  report = Report { edition, mold: mold_id, account: statement(tx, account), outcome: :pending }
+  @reports.insert(id, report)
+  report
+}
+
+fn State.pending_report(self, id: Str) -> Report {
+  report = error.found(@reports.get(id))
+  if report.outcome is not :pending {
+    fail error.conflict("That report is already {report.status()}.", code: "report_closed")
+  }
+
+  report
+}
+
+// This retires the report's mold.
+pub fn State.confirm_destruction(edit self, tx: Tx, id: Str, evidence: Words) -> Report {
+  @require_role(tx.user_id, :witness)
+  var report = @pending_report(id)
+  if report.account.signed.by == tx.user_id {
+    fail error.forbidden("Someone else has to confirm your report.", code: "own_report")
+  }
+
+  report.outcome = :confirmed(statement(tx, evidence))
+  @reports.put(id, report)
+  report
 }

@@ -49,6 +49,14 @@ pub fn record_failure(staff: TestClient, piece: Str) -> Reply {
   staff.post("/pieces/{piece}/failure", `{"reason":"Cracked, and melted down."}`)
 }
 
+pub fn report_mold(staff: TestClient, mold: Str) -> Reply {
+  staff.post("/molds/{mold}/reports", `{"account":"Cut into strips."}`)
+}
+
+pub fn confirm_report(witness: TestClient, report: Str) -> Reply {
+  witness.post("/reports/{report}/confirmation", `{"evidence":"I saw it cut up."}`)
+}
+
 // Ann is the artist of an edition that has one mold. Sam is on the staff, Wes is a witness, and Dee
 // does both of those jobs.
 pub data Foundry {

@@ -14,6 +14,7 @@ import ./editions
 import ./molds
 import ./people
 import ./pieces
+import ./reports
 import ./state { database, registrar_rank }
 
 fn add_routes(edit router: http.Router<Text>) {
@@ -21,6 +22,7 @@ fn add_routes(edit router: http.Router<Text>) {
   editions.add_routes(edit router)
   molds.add_routes(edit router)
   pieces.add_routes(edit router)
+  reports.add_routes(edit router)
   router.health("/healthz", () => true)
 }
 

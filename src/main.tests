@@ -1,25 +1,39 @@
 // Tests that find every route by themselves, including any that's added later.
+import json
 import server/access_test { Customer }
 import server/request_search
-import server/scenarios
+import server/scenarios { TestClient }
 import ./helpers {
-  add_edition, add_mold, added_id, cast, enroll, record_failure, registrar, with_server,
+  add_edition, added_id, cast, confirm_report, enroll, record_failure, registrar, with_server,
 }
 
 with scenarios
 
+// Sends one field of text that has the artist's name in it, which is how a leak is recognized.
+fn add_named(client: TestClient, path: Str, field: Str, name: Str) -> Text {
+  added_id(client.post(path, json.object().put(field, "made for {name}").finish()))
+}
+
 // The customers who are kept apart are artists.
 fn set_up_artist(name: Str) -> Customer {
-  (artist, founder) = (enroll(name, ["artist"]), enroll("{name}'s founder", ["staff"]))
-  _ = add_edition(artist, 1)  // Nothing is cast from this one, so its cap can be corrected.
+  artist = enroll(name, ["artist"])
+  founder = enroll("{name}'s founder", ["staff", "witness"])
+  witness = enroll("{name}'s witness", ["witness"])
+
   edition = add_edition(artist, 2)
-  mold = add_mold(founder, edition)
-  expect record_failure(founder, added_id(cast(founder, mold, 1))).status() == 200
-  _ = added_id(cast(founder, mold, 2))
+  molds = List.filled_by(3, _ => add_named(founder, "/editions/{edition}/molds", "label", name))
+  expect record_failure(founder, added_id(cast(founder, molds[0], 1))).status() == 200
+  _ = add_named(founder, "/molds/{molds[0]}/proofs", "note", name)
+
+  report = add_named(founder, "/molds/{molds[1]}/reports", "account", name)
+  expect confirm_report(witness, report).status() == 200
+  _ = add_named(founder, "/molds/{molds[2]}/reports", "account", name)
+
+  _ = add_edition(artist, 1)  // Nothing is cast from this one, so its cap can be corrected.
   Customer {
     people: [artist],
-    staff: [founder, registrar()],
-    staff_only: ["/people/*", "POST /editions/:id/molds", "/molds/*", "/pieces/*"],
+    staff: [founder, witness, registrar()],
+    staff_only: ["/people/*", "POST /editions/:id/molds", "/molds/*", "/pieces/*", "/reports/*"],
   }
 }
 

@@ -3,7 +3,7 @@ import json { Json }
 import server/http { Created, Reply, Request, Response, SignedIn }
 import server/verbs { Verbs }
 import ./paging { Listing, Wanted, listing }
-import ./rows { Mold, Name }
+import ./rows { Mold, MoldStatus, Name }
 import ./state { database, State }
 import ./views { SignatureView, signature_view }
 
@@ -12,13 +12,20 @@ pub fn add_routes(edit router: http.Router<Text>) {
   router.write("POST /editions/:id/molds", add)
 }
 
-data MoldView is Json { id: Text, edition: Text, label: Text, recorded: SignatureView }
+data MoldView is Json {
+  id: Text,
+  edition: Text,
+  label: Text,
+  status: MoldStatus,
+  recorded: SignatureView,
+}
 
 fn view(state: State, id: Str, mold: Mold) -> MoldView {
   MoldView {
     id,
     edition: mold.edition,
     label: mold.label,
+    status: state.mold_status(id),
     recorded: signature_view(state, mold.recorded),
   }
 }

@@ -50,3 +50,18 @@ pub data Piece {
 // What staff say of a new piece.
 pub data Casting { mold: Text, mark: Mark, note: Words? = none, failure: Words? = none }
   where mark is not :unmarked or failure is not none
+
+// A report that a mold was destroyed. A confirmation has the witness's evidence.
+pub data Report { edition: Text, mold: Text, account: Statement, outcome: Outcome }
+pub type Outcome = pending | confirmed(Statement)
+pub type ReportStatus = pending | confirmed
+
+pub fn Report.status(self) -> ReportStatus {
+  match @outcome {
+    :pending => :pending
+    :confirmed(_) => :confirmed
+  }
+}
+
+// This isn't stored. It follows from the mold's reports, so nothing else can retire a mold.
+pub type MoldStatus = in_use | reported_destroyed | retired

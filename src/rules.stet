@@ -5,7 +5,7 @@ part of state
 pub State is saved_state.Stored {
   fn rules(before: State, after: State, edit tx: Tx) {
     // A new table won't compile until it's listed here.
-    State { people, editions, molds, pieces } = after
+    State { people, editions, molds, pieces, reports } = after
 
     // ## People
     by_registrar = people.all_changes(before.people, (_, _, _) => tx.role == registrar_rank)
@@ -96,6 +96,45 @@ pub State is saved_state.Stored {
 
     kept_within_cap = tx.keeps_rule("no edition goes over its cap", within_cap)
     proved require kept_within_cap
+
+    molds_in_use = pieces.all_new_values(
+      before.pieces,
+      piece => piece.mold,
+      id => { before.mold_status(id) == :in_use },
+    )
+    kept_molds_in_use = tx.keeps_rule("nothing is cast from a destroyed mold", molds_in_use)
+    proved require kept_molds_in_use
+
+    // ## Reports
+    reports_by_staff = reports.all_changes(before.reports, (_, was, now) => match (was, now) {
+      (none, some(report)) => before.is_signed_as(:staff, report.account.signed, tx)
+        and molds.get(report.mold)?.edition == report.edition
+        and before.mold_status(report.mold) == :in_use
+      else => true
+    })
+
+    kept_reports_by_staff = tx.keeps_rule("staff report a mold that's in use", reports_by_staff)
+    proved require kept_reports_by_staff
+
+    reports_stay = reports.all_changes(before.reports, (_, was, now) => match (was, now) {
+      (none, _) => true
+      (some(_), none) => false
+      (some(earlier), some(report)) => earlier == Report { ..report, outcome: :pending }
+    })
+
+    kept_reports_stay =
+      tx.keeps_rule("a report stays as it was made, and is closed once", reports_stay)
+    proved require kept_reports_stay
+
+    witnessed = reports.all_changes(before.reports, (_, _, now) => match now {
+      some(Report { account, outcome: :confirmed(evidence), .. }) => before.is_signed_as(
+        :witness, evidence.signed, tx,
+      ) and evidence.signed.by != account.signed.by
+      else => true
+    })
+
+    kept_witnessed = tx.keeps_rule("a witness other than its reporter confirms a report", witnessed)
+    proved require kept_witnessed
   }
 
   // A token may be revoked after its request has signed in.

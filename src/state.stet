@@ -10,7 +10,8 @@ import server/store
 import server/verbs
 import ./paging { Wanted }
 import ./rows {
-  Cap, Casting, Edition, Mark, Mold, Name, Person, Piece, Role, Signature, Statement, Words,
+  Cap, Casting, Edition, Mark, Mold, MoldStatus, Name, Person, Piece, Report, Role, Signature,
+  Statement, Words,
 }
 
 // Every table is keyed by an id from `tx.new_id()`, and so is in the order that rows were added.
@@ -19,6 +20,7 @@ pub type State {
   editions: store.Table<Text, Edition, store.InMemory, EditionIndexes> = store.Table(),
   molds: store.Table<Text, Mold, store.InMemory, MoldIndexes> = store.Table(),
   pieces: store.Table<Text, Piece, store.InMemory, PieceIndexes> = store.Table(),
+  reports: store.Table<Text, Report, store.InMemory, ReportIndexes> = store.Table(),
 }
 
 pub State is store.Tables
@@ -70,4 +72,25 @@ pub fn State.total(self, edition_id: Str) -> Int { @pieces.count_by(it => it.cou
 // How many of an edition's pieces have borne this number, including those that were destroyed.
 fn State.times_issued(self, edition_id: Str, number: Int) -> Int {
   @pieces.count_by(it => it.number, (edition_id, number))
+}
+
+pub data ReportIndexes {
+  edition: store.Index<Text>,
+  is_pending: store.Index<Bool>,
+  pending_for: store.Index<Text>,    // by mold
+  confirmed_for: store.Index<Text>,  // by mold
+}
+
+pub ReportIndexes is store.Indexes<Text, Report> {
+  fn add_keys(edit self, _id: Text, report: Report) {
+    @edition.add(report.edition)
+    @is_pending.add(report.outcome is :pending)
+    if report.outcome is :pending { @pending_for.add(report.mold) }
+    if report.outcome is :confirmed(_) { @confirmed_for.add(report.mold) }
+  }
+}
+
+pub fn State.mold_status(self, mold_id: Str) -> MoldStatus {
+  if @reports.count_by(it => it.confirmed_for, mold_id) > 0 { return :retired }
+  if @reports.count_by(it => it.pending_for, mold_id) > 0 { :reported_destroyed } else { :in_use }
 }

@@ -1,5 +1,6 @@
 // These tests break each rule in rules.stet on purpose. The routes never do, so nothing else would
 // notice if a rule were weakened or removed.
+import ./rows { Outcome }
 
 // Ann and Bo are artists, Sam is on the staff, Wes is a witness, and Dee does both of those jobs.
 fn sample() -> State {
@@ -12,6 +13,9 @@ fn sample() -> State {
   state.molds.put("rubber", mold_by("sam"))
   state.pieces.put("first", piece_by("sam", :numbered(1)))
   state.pieces.put("cracked", piece_by("sam", :numbered(5)).failed("sam"))
+  for id in ["torn", "cut"] { state.molds.put(id, mold_by("sam")) }
+  state.reports.put("open", report_by("dee", "torn", :pending))
+  state.reports.put("closed", report_by("sam", "cut", :confirmed(stated("wes"))))
   state
 }
 
@@ -36,6 +40,10 @@ fn piece_by(by: Str, mark: Mark) -> Piece {
 fn stated(by: Str) -> Statement { Statement { text: "I saw it.", signed: signed(by) } }
 
 fn Piece.failed(self, by: Str) -> Piece { Piece { ..self, failure: stated(by) } }
+
+fn report_by(by: Str, mold: Str, outcome: Outcome) -> Report {
+  Report { edition: "heron", mold, account: stated(by), outcome }
+}
 
 // Returns the name of the first rule that this edit of the sample breaks, or "none".
 fn broken_rule(user_id: Str, make_edit: fn(edit State)) -> Text {
@@ -139,4 +147,43 @@ test "no edition goes over its cap" {
   })
 
   expect broken == "no edition goes over its cap"
+}
+
+test "nothing is cast from a destroyed mold" {
+  late = Piece { ..piece_by("sam", :proof), mold: each("torn", "cut") }
+  expect broken_rule("sam", state => state.pieces.put("new", late))
+    == "nothing is cast from a destroyed mold"
+}
+
+test "staff report a mold that's in use" {
+  expect broken_rule("sam", state => state.reports.put("new", report_by("sam", "rubber", :pending)))
+    == "none"
+  (user, signer, mold) = each(
+    ("wes", "wes", "rubber"),
+    ("dee", "sam", "rubber"),
+    ("sam", "sam", "torn"),
+    ("sam", "sam", "cut"),
+    ("sam", "sam", "nothing"),
+  )
+  expect broken_rule(user, state => state.reports.put("new", report_by(signer, mold, :pending)))
+    == "staff report a mold that's in use"
+}
+
+test "a report stays as it was made, and is closed once" {
+  rule = "a report stays as it was made, and is closed once"
+  confirmed: Outcome = :confirmed(stated("dee"))
+  expect broken_rule("dee", state => state.reports.remove(each("open", "closed"))) == rule
+  expect broken_rule("dee", state => state.reports.put("open", report_by("sam", "torn", confirmed)))
+    == rule
+  reopened = report_by("sam", "cut", each(Outcome.pending, confirmed))
+  expect broken_rule("dee", state => state.reports.put("closed", reopened)) == rule
+}
+
+test "a witness other than its reporter confirms a report" {
+  witnessed = report_by("dee", "torn", :confirmed(stated("wes")))
+  expect broken_rule("wes", state => state.reports.put("open", witnessed)) == "none"
+  (user, signer) = each(("dee", "dee"), ("sam", "sam"), ("dee", "wes"))
+  unwitnessed = report_by("dee", "torn", :confirmed(stated(signer)))
+  expect broken_rule(user, state => state.reports.put("open", unwitnessed))
+    == "a witness other than its reporter confirms a report"
 }

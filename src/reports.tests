@@ -1,0 +1,87 @@
+import server/scenarios
+import ./helpers {
+  Foundry, add_mold, added_id, cast, cast_proof, confirm_report, enroll, id_of, record_failure,
+  refusal, registrar, report_mold, with_foundry,
+}
+
+with scenarios
+
+fn Foundry.mold_status(self) -> Text {
+  @ann.get("/editions/{@edition}/molds").text_at("items.0.status")
+}
+
+// Expects each way of casting from the mold to get this refusal.
+fn Foundry.expect_no_casting(self, expected: Str) {
+  expect refusal(cast(@sam, @mold, 2)) == expected
+  expect refusal(cast_proof(@sam, @mold)) == expected
+  expect refusal(@sam.post("/molds/{@mold}/failures", `{"reason":"Short pour."}`)) == expected
+}
+
+test "a mold is retired once a witness confirms its destruction" {
+  with_foundry(cap: 8, it => {
+    expect it.mold_status() == "in_use"
+    report = added_id(report_mold(it.sam, it.mold))
+    expect it.mold_status() == "reported_destroyed"
+    pending = it.wes.get("/reports/pending")
+    expect pending.text_at("items.0.id") == report
+      and pending.text_at("items.0.mold_label") == "Rubber"
+
+    confirmed = confirm_report(it.wes, report)
+    expect confirmed.text_at("status") == "confirmed"
+    expect confirmed.text_at("account.by.name") == "Sam"
+      and confirmed.text_at("evidence.by.name") == "Wes"
+    expect it.mold_status() == "retired"
+    expect it.wes.get("/reports/pending").int_at("items.size") == 0
+    expect it.ann.get("/editions/{it.edition}/reports").json_at("items.0") == confirmed.body
+  })
+}
+
+test "nobody confirms their own report, even with a new token and other roles" {
+  with_foundry(cap: 8, it => {
+    (id, report) = (id_of(it.dee), added_id(report_mold(it.dee, it.mold)))
+    expect refusal(confirm_report(it.dee, report)) == "403 own_report"
+
+    expect registrar().put("/people/{id}/roles", `{"roles":["witness"]}`).status() == 200
+    renewed = it.dee.with_login(registrar().post("/people/{id}/token", ""), token_at: "token")
+    expect refusal(confirm_report(renewed, report)) == "403 own_report"
+    expect it.mold_status() == "reported_destroyed"
+  })
+}
+
+test "only staff report, and only a witness with evidence confirms" {
+  with_foundry(cap: 8, it => {
+    for client in [it.ann, it.wes] {
+      expect refusal(report_mold(client, it.mold)) == "403 wrong_role"
+    }
+
+    expect report_mold(it.sam, "nothing").status() == 404
+    report = added_id(report_mold(it.dee, it.mold))
+
+    for client in [it.ann, it.sam, registrar()] {
+      expect refusal(confirm_report(client, report)) == "403 wrong_role"
+    }
+
+    expect confirm_report(it.wes, "nothing").status() == 404
+    expect it.wes.post("/reports/{report}/confirmation", `{"evidence":""}`).status() == 400
+    expect enroll("Bo", ["artist"]).get("/reports/pending").status() == 403
+    expect it.mold_status() == "reported_destroyed"
+  })
+}
+
+test "nothing is cast from a mold that's reported destroyed or retired" {
+  with_foundry(cap: 8, it => {
+    first = added_id(cast(it.sam, it.mold, 1))
+    report = added_id(report_mold(it.sam, it.mold))
+    it.expect_no_casting("409 mold_reported_destroyed")
+    expect refusal(report_mold(it.dee, it.mold)) == "409 mold_reported_destroyed"
+
+    expect confirm_report(it.wes, report).status() == 200
+    it.expect_no_casting("409 mold_retired")
+    expect refusal(report_mold(it.dee, it.mold)) == "409 mold_retired"
+    expect refusal(confirm_report(it.dee, report)) == "409 report_closed"
+
+    // A flaw may only be found in finishing, and the edition's other molds still work.
+    expect record_failure(it.sam, first).status() == 200
+    expect cast(it.sam, add_mold(it.sam, it.edition), 2).status() == 201
+  })
+}
