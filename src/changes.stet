@@ -162,3 +162,11 @@ pub fn State.confirm_destruction(edit self, tx: Tx, id: Str, evidence: Words) ->
   @reports.put(id, report)
   report
 }
+
+// This puts the report's mold back in use. Any of the staff may, since its reporter may have left.
+pub fn State.withdraw_report(edit self, tx: Tx, id: Str, reason: Words) -> Report {
+  @require_role(tx.user_id, :staff)
+  report = Report { ..@pending_report(id), outcome: :withdrawn(statement(tx, reason)) }
+  @reports.put(id, report)
+  report
+}

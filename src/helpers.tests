@@ -57,6 +57,10 @@ pub fn confirm_report(witness: TestClient, report: Str) -> Reply {
   witness.post("/reports/{report}/confirmation", `{"evidence":"I saw it cut up."}`)
 }
 
+pub fn withdraw_report(staff: TestClient, report: Str) -> Reply {
+  staff.post("/reports/{report}/withdrawal", `{"reason":"It was another mold."}`)
+}
+
 // Ann is the artist of an edition that has one mold. Sam is on the staff, Wes is a witness, and Dee
 // does both of those jobs.
 pub data Foundry {

@@ -5,6 +5,7 @@ import server/request_search
 import server/scenarios { TestClient }
 import ./helpers {
   add_edition, added_id, cast, confirm_report, enroll, record_failure, registrar, with_server,
+  withdraw_report,
 }
 
 with scenarios
@@ -25,6 +26,8 @@ fn set_up_artist(name: Str) -> Customer {
   expect record_failure(founder, added_id(cast(founder, molds[0], 1))).status() == 200
   _ = add_named(founder, "/molds/{molds[0]}/proofs", "note", name)
 
+  mistaken = add_named(founder, "/molds/{molds[1]}/reports", "account", name)
+  expect withdraw_report(founder, mistaken).status() == 200
   report = add_named(founder, "/molds/{molds[1]}/reports", "account", name)
   expect confirm_report(witness, report).status() == 200
   _ = add_named(founder, "/molds/{molds[2]}/reports", "account", name)

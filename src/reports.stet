@@ -12,6 +12,7 @@ pub fn add_routes(edit router: http.Router<Text>) {
   router.read("GET /reports/pending", list_pending)
   router.write("POST /molds/:id/reports", add)
   router.write("POST /reports/:id/confirmation", confirm)
+  router.write("POST /reports/:id/withdrawal", withdraw)
 }
 
 // This has the edition's title and the mold's label, since a witness can't look those up.
@@ -24,6 +25,7 @@ data ReportView is Json {
   status: ReportStatus,
   account: StatementView,
   evidence: StatementView?,
+  withdrawal: StatementView?,
 }
 
 fn view(state: State, id: Str, report: Report) -> ReportView {
@@ -36,11 +38,8 @@ fn view(state: State, id: Str, report: Report) -> ReportView {
     mold_label,
     status: report.status(),
     account: statement_view(state, report.account),
-    evidence: if report.outcome is :confirmed(evidence) {
-      statement_view(state, evidence)
-    } else {
-      none
-    },
+    evidence: report.evidence().map(evidence => statement_view(state, evidence)),
+    withdrawal: report.withdrawal().map(reason => statement_view(state, reason)),
   }
 }
 
@@ -77,6 +76,15 @@ data Confirmation is Json { evidence: Words }
 fn confirm(caller: SignedIn<Text>, request: Request, id: Str, given: Confirmation) -> Response {
   database.write(request, caller, (state, tx) => {
     report = state.confirm_destruction(tx, id, given.evidence)
+    http.json_of(200, view(state, id, report))
+  })
+}
+
+data Withdrawal is Json { reason: Words }
+
+fn withdraw(caller: SignedIn<Text>, request: Request, id: Str, given: Withdrawal) -> Response {
+  database.write(request, caller, (state, tx) => {
+    report = state.withdraw_report(tx, id, given.reason)
     http.json_of(200, view(state, id, report))
   })
 }

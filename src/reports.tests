@@ -1,7 +1,8 @@
+import tasks
 import server/scenarios
 import ./helpers {
   Foundry, add_mold, added_id, cast, cast_proof, confirm_report, enroll, id_of, record_failure,
-  refusal, registrar, report_mold, with_foundry,
+  refusal, registrar, report_mold, with_foundry, withdraw_report,
 }
 
 with scenarios
@@ -79,9 +80,47 @@ test "nothing is cast from a mold that's reported destroyed or retired" {
     it.expect_no_casting("409 mold_retired")
     expect refusal(report_mold(it.dee, it.mold)) == "409 mold_retired"
     expect refusal(confirm_report(it.dee, report)) == "409 report_closed"
+    expect refusal(withdraw_report(it.sam, report)) == "409 report_closed"
 
     // A flaw may only be found in finishing, and the edition's other molds still work.
     expect record_failure(it.sam, first).status() == 200
     expect cast(it.sam, add_mold(it.sam, it.edition), 2).status() == 201
+  })
+}
+
+test "a withdrawn report stays in the register, and its mold is back in use" {
+  with_foundry(cap: 8, it => {
+    mistaken = added_id(report_mold(it.sam, it.mold))
+    expect refusal(withdraw_report(it.wes, mistaken)) == "403 wrong_role"
+    expect withdraw_report(it.dee, mistaken).text_at("withdrawal.by.name") == "Dee"
+    expect it.mold_status() == "in_use"
+    expect cast(it.sam, it.mold, 1).status() == 201
+
+    // A witness who was shown the first report doesn't confirm the second by accident.
+    _ = added_id(report_mold(it.sam, it.mold))
+    expect refusal(confirm_report(it.wes, mistaken)) == "409 report_closed"
+    reports = it.ann.get("/editions/{it.edition}/reports")
+    expect reports.text_at("items.0.status") == "withdrawn"
+    expect reports.text_at("items.1.status") == "pending"
+  })
+}
+
+test "when a confirmation races a withdrawal and a cast, no cast comes from a retired mold" {
+  with_foundry(cap: 8, it => {
+    report = added_id(report_mold(it.sam, it.mold))
+    statuses = simulate(
+      only: [],
+      () => tasks.all(
+        () => confirm_report(it.wes, report).status(),
+        () => withdraw_report(it.sam, report).status(),
+        () => cast(it.dee, it.mold, 1).status(),
+      ),
+    )
+
+    if it.mold_status() == "retired" {
+      expect statuses == (200, 409, 409)
+    } else {
+      expect it.mold_status() == "in_use" and statuses is (409, 200, 201 | 409)
+    }
   })
 }

@@ -51,16 +51,26 @@ pub data Piece {
 pub data Casting { mold: Text, mark: Mark, note: Words? = none, failure: Words? = none }
   where mark is not :unmarked or failure is not none
 
-// A report that a mold was destroyed. A confirmation has the witness's evidence.
+// A report that a mold was destroyed. A confirmation has the witness's evidence, and a
+// withdrawal has its reason.
 pub data Report { edition: Text, mold: Text, account: Statement, outcome: Outcome }
-pub type Outcome = pending | confirmed(Statement)
-pub type ReportStatus = pending | confirmed
+pub type Outcome = pending | confirmed(Statement) | withdrawn(Statement)
+pub type ReportStatus = pending | confirmed | withdrawn
 
 pub fn Report.status(self) -> ReportStatus {
   match @outcome {
     :pending => :pending
     :confirmed(_) => :confirmed
+    :withdrawn(_) => :withdrawn
   }
+}
+
+pub fn Report.evidence(self) -> Statement? {
+  if @outcome is :confirmed(evidence) { evidence } else { none }
+}
+
+pub fn Report.withdrawal(self) -> Statement? {
+  if @outcome is :withdrawn(reason) { reason } else { none }
 }
 
 // This isn't stored. It follows from the mold's reports, so nothing else can retire a mold.

@@ -135,6 +135,14 @@ pub State is saved_state.Stored {
 
     kept_witnessed = tx.keeps_rule("a witness other than its reporter confirms a report", witnessed)
     proved require kept_witnessed
+
+    withdrawn_by_staff = reports.all_changes(before.reports, (_, _, now) => match now?.outcome {
+      some(:withdrawn(reason)) => before.is_signed_as(:staff, reason.signed, tx)
+      else => true
+    })
+
+    kept_withdrawn_by_staff = tx.keeps_rule("staff withdraw a report", withdrawn_by_staff)
+    proved require kept_withdrawn_by_staff
   }
 
   // A token may be revoked after its request has signed in.

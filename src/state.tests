@@ -175,7 +175,7 @@ test "a report stays as it was made, and is closed once" {
   expect broken_rule("dee", state => state.reports.remove(each("open", "closed"))) == rule
   expect broken_rule("dee", state => state.reports.put("open", report_by("sam", "torn", confirmed)))
     == rule
-  reopened = report_by("sam", "cut", each(Outcome.pending, confirmed))
+  reopened = report_by("sam", "cut", each(Outcome.pending, confirmed, :withdrawn(stated("dee"))))
   expect broken_rule("dee", state => state.reports.put("closed", reopened)) == rule
 }
 
@@ -186,4 +186,12 @@ test "a witness other than its reporter confirms a report" {
   unwitnessed = report_by("dee", "torn", :confirmed(stated(signer)))
   expect broken_rule(user, state => state.reports.put("open", unwitnessed))
     == "a witness other than its reporter confirms a report"
+}
+
+test "staff withdraw a report" {
+  withdrawn = report_by("dee", "torn", :withdrawn(stated("sam")))
+  expect broken_rule("sam", state => state.reports.put("open", withdrawn)) == "none"
+  (user, signer) = each(("wes", "wes"), ("dee", "sam"))
+  forged = report_by("dee", "torn", :withdrawn(stated(signer)))
+  expect broken_rule(user, state => state.reports.put("open", forged)) == "staff withdraw a report"
 }
