@@ -32,7 +32,7 @@ fn set_up_artist(name: Str) -> Customer {
   expect confirm_report(witness, report).status() == 200
   _ = add_named(founder, "/molds/{molds[2]}/reports", "account", name)
 
-  _ = add_edition(artist, 1)  // Nothing is cast from this one, so its cap can be corrected.
+  expect artist.put("/editions/{add_edition(artist, 5)}/cap", `{"cap":1}`).status() == 200
   Customer {
     people: [artist],
     staff: [founder, witness, registrar()],

@@ -127,9 +127,10 @@ pub State is saved_state.Stored {
     proved require kept_reports_stay
 
     witnessed = reports.all_changes(before.reports, (_, _, now) => match now {
-      some(Report { account, outcome: :confirmed(evidence), .. }) => before.is_signed_as(
-        :witness, evidence.signed, tx,
-      ) and evidence.signed.by != account.signed.by
+      some(Report { account, outcome: :confirmed(evidence), .. }) => {
+        is_another_person = evidence.signed.by != account.signed.by
+        is_another_person and before.is_signed_as(:witness, evidence.signed, tx)
+      }
       else => true
     })
 
@@ -143,6 +144,12 @@ pub State is saved_state.Stored {
 
     kept_withdrawn_by_staff = tx.keeps_rule("staff withdraw a report", withdrawn_by_staff)
     proved require kept_withdrawn_by_staff
+
+    // These are only proved. The tests that break a rule on purpose skip them.
+    if not tx.skips_proof {
+      proved require if before.numbers_are_unique() { after.numbers_are_unique() }
+      proved require retired_molds_stay_unused(before, after)
+    }
   }
 
   // A token may be revoked after its request has signed in.

@@ -1,6 +1,6 @@
 // The stored data. Its tables are private, so routes read them through access.stet and edit them
 // through changes.stet, and every edit then has to pass rules.stet.
-part access, changes, rules
+part access, changes, rules, terms
 
 import error
 import unicode
@@ -10,8 +10,8 @@ import server/store
 import server/verbs
 import ./paging { Wanted }
 import ./rows {
-  Cap, Casting, Edition, Mark, Mold, MoldStatus, Name, Person, Piece, Report, Role, Signature,
-  Statement, Words,
+  Cap, Casting, Edition, Mark, Mold, MoldStatus, Name, Person, Piece, Report, ReportStatus, Role,
+  Signature, Statement, Words,
 }
 
 // Every table is keyed by an id from `tx.new_id()`, and so is in the order that rows were added.
@@ -63,14 +63,27 @@ pub PieceIndexes is store.Indexes<Text, Piece> {
 }
 
 fn State.has_pieces(self, edition_id: Str) -> Bool {
+  claim result == any id: Text { @pieces.row(id)?.edition == edition_id }
+
   @pieces.count_by(it => it.edition, edition_id) > 0
 }
 
 // How many of an edition's pieces count against its cap.
-pub fn State.total(self, edition_id: Str) -> Int { @pieces.count_by(it => it.counted, edition_id) }
+pub fn State.total(self, edition_id: Str) -> Int {
+  claim result == min(@surviving(edition_id).size(), 1 << 50)  // An index counts no further.
+
+  @pieces.count_by(it => it.counted, edition_id)
+}
 
 // How many of an edition's pieces have borne this number, including those that were destroyed.
 fn State.times_issued(self, edition_id: Str, number: Int) -> Int {
+  claim (result > 0) == any id: Text {
+    @pieces.row(id) is some(piece)
+      and piece.edition == edition_id
+      and piece.mark is :numbered(borne)
+      and borne == number
+  }
+
   @pieces.count_by(it => it.number, (edition_id, number))
 }
 
@@ -91,6 +104,10 @@ pub ReportIndexes is store.Indexes<Text, Report> {
 }
 
 pub fn State.mold_status(self, mold_id: Str) -> MoldStatus {
+  claim (result == :retired) == @has_report(mold_id, :confirmed)
+  claim (result == :in_use)
+    == not (@has_report(mold_id, :confirmed) or @has_report(mold_id, :pending))
+
   if @reports.count_by(it => it.confirmed_for, mold_id) > 0 { return :retired }
   if @reports.count_by(it => it.pending_for, mold_id) > 0 { :reported_destroyed } else { :in_use }
 }
