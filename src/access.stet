@@ -65,6 +65,10 @@ pub fn State.editions_for(
   caller: SignedIn<Text>,
   wanted: Wanted,
 ) -> store.Page<(Text, Edition)> {
+  claim if succeeds and not @has_role(caller.id, :staff) {
+    every item in result.items { item.1.artist == caller.id }
+  }
+
   if @has_role(caller.id, :staff) {
     return @editions.all().page(wanted.from, wanted.limit, (id, edition) => (id, edition))
   }

@@ -87,6 +87,15 @@ fn State.mold_in_use(self, id: Str) -> Mold {
 // ## Pieces
 
 pub fn State.record_piece(edit self, tx: Tx, id: Str, casting: Casting) -> Piece {
+  // The rules would all hold if every piece were refused, so this claims exactly when one is
+  // accepted.
+  claim succeeds == (old self).may_record(tx.user_id, casting)
+  claim if succeeds {
+    @pieces.row(id) == result and result.mold == casting.mold and result.mark == casting.mark
+  }
+
+  claim if succeeds { (result.failure is none) == (casting.failure is none) }
+
   @require_role(tx.user_id, :staff)
   mold = @mold_in_use(casting.mold)
   edition = @editions.get(mold.edition) else panic("every mold has an edition")
@@ -152,6 +161,11 @@ fn State.pending_report(self, id: Str) -> Report {
 
 // This retires the report's mold.
 pub fn State.confirm_destruction(edit self, tx: Tx, id: Str, evidence: Words) -> Report {
+  claim succeeds == (old self).may_confirm(tx.user_id, id)
+  claim if succeeds {
+    @reports.row(id) == result and result.evidence()?.text == evidence
+  }
+
   @require_role(tx.user_id, :witness)
   var report = @pending_report(id)
   if report.account.signed.by == tx.user_id {

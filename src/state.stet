@@ -77,12 +77,7 @@ pub fn State.total(self, edition_id: Str) -> Int {
 
 // How many of an edition's pieces have borne this number, including those that were destroyed.
 fn State.times_issued(self, edition_id: Str, number: Int) -> Int {
-  claim (result > 0) == any id: Text {
-    @pieces.row(id) is some(piece)
-      and piece.edition == edition_id
-      and piece.mark is :numbered(borne)
-      and borne == number
-  }
+  claim (result > 0) == @has_issued(edition_id, number)
 
   @pieces.count_by(it => it.number, (edition_id, number))
 }

@@ -7,6 +7,15 @@ spec fn State.surviving(self, edition_id: Str) -> SpecMap<Text, Piece> {
   @pieces.contents().filter((_, piece) => piece.edition == edition_id and piece.failure is none)
 }
 
+spec fn State.has_issued(self, edition_id: Str, number: Int) -> Bool {
+  any id: Text {
+    @pieces.row(id) is some(piece)
+      and piece.edition == edition_id
+      and piece.mark is :numbered(borne)
+      and borne == number
+  }
+}
+
 spec fn State.numbers_are_unique(self) -> Bool {
   every one: Text, other: Text {
     if @pieces.row(one) is some(a) and @pieces.row(other) is some(b) {
@@ -19,6 +28,24 @@ spec fn State.has_report(self, mold_id: Str, status: ReportStatus) -> Bool {
   any id: Text {
     @reports.row(id) is some(report) and report.mold == mold_id and report.status() == status
   }
+}
+
+spec fn State.may_record(self, person_id: Str, casting: Casting) -> Bool {
+  person = @people.row(person_id) else return false
+  mold = @molds.row(casting.mold) else return false
+  edition = @editions.row(mold.edition) else return false
+  is_destroyed = @has_report(casting.mold, :pending) or @has_report(casting.mold, :confirmed)
+  is_repeat = casting.mark is :numbered(number) and @has_issued(mold.edition, number)
+  fits = casting.failure is not none or @surviving(mold.edition).size() + 1 <= edition.cap
+  person.roles.has(:staff) and not is_destroyed and not is_repeat and fits
+}
+
+spec fn State.may_confirm(self, person_id: Str, report_id: Str) -> Bool {
+  person = @people.row(person_id) else return false
+  report = @reports.row(report_id) else return false
+  person.roles.has(:witness)
+    and report.outcome is :pending
+    and report.account.signed.by != person_id
 }
 
 spec fn retired_molds_stay_unused(before: State, after: State) -> Bool {
