@@ -1,0 +1,109 @@
+// Checks the built server with real sockets and files: the largest texts, a race of thousands of
+// requests for one edition, and a kill. It's run in an empty folder, with the program's path in
+// PROGRAM, a free port in PORT, and its address in URL.
+import exec
+import json { Json }
+import settings
+import tasks
+import unix
+import web
+
+const registrar_token = "the-registrars-long-token"
+const cap = 2_000
+
+// This many casts have the longest note, so that whole pages are full of them.
+const long_notes = 400
+
+// These are four bytes a character, or twelve when they're escaped.
+const longest_name = "🗿".repeat(200)
+const longest_words = "🗿".repeat(4_000)
+const longest_words_escaped = `\ud83d\uddff`.repeat(4_000)
+
+data Enrolled is Json { token: Text }
+data Added is Json { id: Text }
+data Edition is Json { total: Int }
+data Piece is Json { number: Int, note: Text? }
+data Report is Json { status: Text }
+data Pieces is Json { items: List<Piece>, next: Text? }
+
+// Starts the server, and waits until it says that it's ready.
+fn start() -> exec.Child {
+  program = settings.program("PROGRAM") else panic("PROGRAM isn't set")
+  options = exec.Start {
+    output: :pipe,
+    settings: [exec.EnvVar { name: "REGISTRAR_TOKEN", value: registrar_token }],
+    overrides: exec.any_environment(),
+  }
+
+  :started(server) = exec.start(program, options) else panic("the server didn't start")
+  if Exec.stream(server, :output)?.next() is none { panic("the server didn't start") }
+  server
+}
+
+fn client(token: Str) -> web.Client {
+  url = settings.url("URL") else panic("URL isn't set")
+  web.Client { site: web.site(url), auth: web.bearer_from_secret(copy token, url) }
+}
+
+fn enroll(name: Str, role: Str) -> web.Client {
+  body = json.object().put("name", name).put("roles", [role]).finish()
+  client(client(registrar_token).post_json<Enrolled>("/people", body).token)
+}
+
+// Returns the response's status.
+fn cast(staff: web.Client, mold: Str, number: Int) -> u16 {
+  note = if number <= long_notes { longest_words_escaped } else { "plain" }
+  body = `{"number":` + "{number}" + `,"note":"` + note + `"}`
+  request = web.Request { method: "POST", body: :bytes("application/json", body) }
+  staff.send("/molds/{mold}/casts", request).status() else panic("a cast got no response")
+}
+
+fn read_pieces(artist: web.Client, edition: Str) -> List<Piece> {
+  var pieces = List<Piece>(), cursor = ""
+  loop {
+    page = artist.get_json<Pieces>("/editions/{edition}/pieces?limit=200&from={cursor}")
+    pieces.extend(page.items)
+    cursor = page.next else return pieces
+  }
+}
+
+fn main() {
+  var server = start()
+  (artist, staff) = (enroll(longest_name, "artist"), enroll("Sam", "staff"))
+  witness = enroll("Wes", "witness")
+  new_edition = json.object().put("title", longest_name).put("cap", cap).finish()
+  edition = artist.post_json<Added>("/editions", new_edition).id
+  new_mold = json.object().put("label", longest_name).finish()
+  mold = staff.post_json<Added>("/editions/{edition}/molds", new_mold).id
+
+  // Each number is sent twice at once, and there are more numbers than places.
+  statuses = tasks.map_index(cap * 3, max_tasks: 32, i => cast(staff, mold, i / 2 + 1))
+  if statuses.count(status => status == 201) != cap { panic("the edition wasn't filled exactly") }
+  if statuses.count(status => status == 409) != cap * 2 { panic("a refusal wasn't a 409") }
+
+  account = json.object().put("account", longest_words).finish()
+  report = staff.post_json<Added>("/molds/{mold}/reports", account).id
+  evidence = json.object().put("evidence", longest_words).finish()
+  if witness.post_json<Report>("/reports/{report}/confirmation", evidence).status != "confirmed" {
+    panic("the report wasn't confirmed")
+  }
+
+  _ = exec.stop(server, :kill, 0s)
+  server = start()
+  pieces = read_pieces(artist, edition)
+  if pieces.size != cap or Set.of(pieces.map(piece => piece.number)).size != cap {
+    panic("a piece was lost, or a number was repeated")
+  }
+
+  if pieces.any(piece => (piece.note == longest_words) != (piece.number <= long_notes)) {
+    panic("a note was changed")
+  }
+
+  if artist.get_json<Edition>("/editions/{edition}").total != cap { panic("the total is wrong") }
+
+  // On Windows, :term is a kill.
+  stopped = exec.stop(server, :term, 10s)
+  if stopped is not :exited(0) and Process.system() is not :windows {
+    panic("the server didn't stop cleanly")
+  }
+}
