@@ -15,3 +15,16 @@
 5. What has been entered in a register is never lost or rewritten, and names who entered it. The one exception is a cap that's corrected before anything is cast.
 6. Only an edition's artist sets its cap, and only foundry staff record its molds and pieces.
 7. An artist never sees another artist's editions, unless they also work as staff or as a witness.
+
+## Other rules
+- Staff give each cast's number, in any order. Proofs aren't numbered.
+- A failure that's destroyed at once can be recorded even when the edition is full. It uses up any number that it bore, and fixes the cap as any cast does.
+- A recorded piece can be marked as a failure after its mold is retired. That can't be undone.
+- A sound piece that's destroyed later, as in a fire, still counts, so there's no route for recording that.
+- A mold has at most one pending report. Any of the staff may withdraw it, and it stays in the register.
+- Nobody is removed or renamed, since entries name them. When someone leaves, revoke their token or take away their roles. Their entries stand.
+- No two people have the same name, ignoring case and outer spaces, so that nobody is enrolled twice by accident.
+- The registrar can't read or write a register with their own token.
+- An edition that the caller may not see gets 404. A write that needs a role they lack gets 403.
+- Names, titles and labels have up to 200 characters, and other texts up to 4,000. None may be blank. Caps and numbers run from 1 to 1,000,000,000.
+- An artist has at most 10,000 editions. Staff have no quota, so that no quota can keep a real cast out of the register.
