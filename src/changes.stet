@@ -95,6 +95,7 @@ pub fn State.record_piece(edit self, tx: Tx, id: Str, casting: Casting) -> Piece
   }
 
   claim if succeeds { (result.failure is none) == (casting.failure is none) }
+  claim if succeeds and casting.failure is none { @is_within_cap(result.edition) }
 
   @require_role(tx.user_id, :staff)
   mold = @mold_in_use(casting.mold)
@@ -117,6 +118,7 @@ pub fn State.record_piece(edit self, tx: Tx, id: Str, casting: Casting) -> Piece
   }
 
   @pieces.insert(id, piece)
+  proof one_piece_adds_at_most_one(old self, self, id, piece.edition)
   piece
 }
 

@@ -148,6 +148,8 @@ pub State is saved_state.Stored {
     // These are only proved. The tests that break a rule on purpose skip them.
     if not tx.skips_proof {
       proved require if before.numbers_are_unique() { after.numbers_are_unique() }
+      proof caps_are_kept(before, after)
+      proved require if before.caps_hold() { after.caps_hold() }
       proved require retired_molds_stay_unused(before, after)
     }
   }

@@ -7,6 +7,16 @@ spec fn State.surviving(self, edition_id: Str) -> SpecMap<Text, Piece> {
   @pieces.contents().filter((_, piece) => piece.edition == edition_id and piece.failure is none)
 }
 
+// An id that no edition has may have no pieces, since no cap would count them.
+spec fn State.is_within_cap(self, edition_id: Str) -> Bool {
+  edition = @editions.row(edition_id) else return @surviving(edition_id).size() == 0
+  @surviving(edition_id).size() <= edition.cap
+}
+
+spec fn State.caps_hold(self) -> Bool {
+  every edition_id: Text { @is_within_cap(edition_id) }
+}
+
 spec fn State.has_issued(self, edition_id: Str, number: Int) -> Bool {
   any id: Text {
     @pieces.row(id) is some(piece)
@@ -58,4 +68,7 @@ spec fn retired_molds_stay_unused(before: State, after: State) -> Bool {
   }
 }
 
-pub proof fn new_state_is_valid() { claim State {}.numbers_are_unique() }
+pub proof fn new_state_is_valid() {
+  claim State {}.numbers_are_unique()
+  claim State {}.caps_hold()
+}

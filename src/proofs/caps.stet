@@ -1,0 +1,59 @@
+// The counting that shows why every change keeps every edition within its cap.
+part of state
+
+// Each piece that survives a change is either as it was, under the same cap, or is in an edition
+// that's within its cap afterward.
+spec fn survivors_fit(before: State, after: State) -> Bool {
+  every id: Text {
+    if after.pieces.row(id) is some(piece) and piece.failure is none {
+      if before.pieces.row(id) != piece {
+        after.is_within_cap(piece.edition)
+      } else if before.editions.row(piece.edition) is some(edition) {
+        after.editions.row(piece.edition)?.cap == edition.cap
+      }
+    }
+  }
+}
+
+proof fn subset_is_no_larger(subset: SpecMap<Text, Piece>, whole: SpecMap<Text, Piece>) {
+  require every id: Text {
+    if subset.has(id) { whole.has(id) }
+  }
+
+  claim subset.size() <= whole.size()
+  decreases subset.size()
+
+  if subset.keys().first() is some(id) {
+    subset_is_no_larger(subset.without(id), whole.without(id))
+  }
+}
+
+proof fn one_piece_adds_at_most_one(before: State, after: State, id: Str, edition_id: Str) {
+  require after.pieces.differs_only_at(before.pieces, id)
+  claim after.surviving(edition_id).size() <= before.surviving(edition_id).size() + 1
+
+  subset_is_no_larger(after.surviving(edition_id).without(id), before.surviving(edition_id))
+}
+
+proof fn cap_is_kept(before: State, after: State, edition_id: Str) {
+  require survivors_fit(before, after), before.is_within_cap(edition_id)
+  claim after.is_within_cap(edition_id)
+
+  spec was = before.surviving(edition_id)
+  spec now = after.surviving(edition_id)
+  if now.keys().first() is some(id) {
+    prove now.has(id)
+    if every other: Text {
+      if now.has(other) { was.has(other) }
+    } {
+      subset_is_no_larger(now, was)
+    }
+  }
+}
+
+proof fn caps_are_kept(before: State, after: State) {
+  require survivors_fit(before, after)
+  claim if before.caps_hold() { after.caps_hold() } by {
+    prove every id: Text { after.is_within_cap(id) } by { cap_is_kept(before, after, id) }
+  }
+}
