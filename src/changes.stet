@@ -1,4 +1,8 @@
 // Every edit that can be made to the State. Each is made for `tx.user_id`, which a route can't set.
+//
+// The rules would all hold if every edit were refused, or saved something other than what was
+// asked. So each edit of a register, a role or a token claims exactly when it's accepted, and what
+// it saves.
 part of state
 
 fn sign(tx: Tx) -> Signature { Signature { by: tx.user_id, at: tx.now } }
@@ -17,6 +21,11 @@ pub fn State.enroll(edit self, tx: Tx, id: Str, take person: Person) {
 }
 
 pub fn State.set_roles(edit self, tx: Tx, id: Str, roles: [Role]) -> Person {
+  claim succeeds == (tx.role == registrar_rank and (old @people).row(id) is not none)
+  claim @people.differs_only_at(old @people, id)
+  claim if succeeds { @people.row(id) == result and result.roles == roles }
+  claim @people.row(id)?.token_hash == (old @people).row(id)?.token_hash
+
   require_registrar(tx)
   person = Person { ..error.found(@people.get(id)), roles }
   @people.put(id, person)
@@ -25,6 +34,13 @@ pub fn State.set_roles(edit self, tx: Tx, id: Str, roles: [Role]) -> Person {
 
 // The person's earlier token stops working.
 pub fn State.set_token(edit self, tx: Tx, id: Str, token_hash: Text?) -> Person {
+  claim succeeds == (tx.role == registrar_rank and (old @people).row(id) is not none)
+  claim @people.differs_only_at(old @people, id)
+  claim @people.row(id)?.roles == (old @people).row(id)?.roles
+  claim if succeeds {
+    @people.row(id) == result and result.token_hash == token_hash
+  }
+
   require_registrar(tx)
   person = Person { ..error.found(@people.get(id)), token_hash }
   @people.put(id, person)
@@ -37,8 +53,14 @@ pub fn State.set_token(edit self, tx: Tx, id: Str, token_hash: Text?) -> Person 
 const max_editions_per_artist = 10_000
 
 pub fn State.add_edition(edit self, tx: Tx, id: Str, title: Name, cap: Cap) -> Edition {
+  claim succeeds == (old self).may_add_edition(tx.user_id)
+  claim @editions.differs_only_at(old @editions, id)
+  claim if succeeds {
+    @editions.row(id) == result and result.title == title and result.cap == cap
+  }
+
   @require_role(tx.user_id, :artist)
-  if @editions.count_by(it => it.artist, tx.user_id) >= max_editions_per_artist {
+  if @edition_count(tx.user_id) >= max_editions_per_artist {
     fail error.conflict("You have too many editions.", code: "too_many_editions")
   }
 
@@ -48,6 +70,10 @@ pub fn State.add_edition(edit self, tx: Tx, id: Str, title: Name, cap: Cap) -> E
 }
 
 pub fn State.correct_cap(edit self, tx: Tx, id: Str, cap: Cap) -> Edition {
+  claim succeeds == (old self).may_correct_cap(tx.user_id, id)
+  claim @editions.differs_only_at(old @editions, id)
+  claim if succeeds { @editions.row(id) == result and result.cap == cap }
+
   @require_role(tx.user_id, :artist)
   var edition = @reviewable_edition(tx.user_id, id)
   if edition.artist != tx.user_id {
@@ -66,6 +92,12 @@ pub fn State.correct_cap(edit self, tx: Tx, id: Str, cap: Cap) -> Edition {
 // ## Molds
 
 pub fn State.add_mold(edit self, tx: Tx, id: Str, edition_id: Str, label: Name) -> Mold {
+  claim succeeds == (old self).may_add_mold(tx.user_id, edition_id)
+  claim @molds.differs_only_at(old @molds, id)
+  claim if succeeds {
+    @molds.row(id) == result and result.edition == edition_id and result.label == label
+  }
+
   @require_role(tx.user_id, :staff)
   if not @editions.has(edition_id) { fail error.not_found() }
 
@@ -87,14 +119,16 @@ fn State.mold_in_use(self, id: Str) -> Mold {
 // ## Pieces
 
 pub fn State.record_piece(edit self, tx: Tx, id: Str, casting: Casting) -> Piece {
-  // The rules would all hold if every piece were refused, so this claims exactly when one is
-  // accepted.
   claim succeeds == (old self).may_record(tx.user_id, casting)
+  claim @pieces.differs_only_at(old @pieces, id)
   claim if succeeds {
     @pieces.row(id) == result and result.mold == casting.mold and result.mark == casting.mark
   }
 
-  claim if succeeds { (result.failure is none) == (casting.failure is none) }
+  claim if succeeds {
+    result.note == casting.note and result.failure?.text == casting.failure
+  }
+
   claim if succeeds and casting.failure is none { @is_within_cap(result.edition) }
 
   @require_role(tx.user_id, :staff)
@@ -125,6 +159,10 @@ pub fn State.record_piece(edit self, tx: Tx, id: Str, casting: Casting) -> Piece
 // Records that a cast or a proof turned out to have failed, and was destroyed. That frees its place
 // under the cap, but not its number.
 pub fn State.record_failure(edit self, tx: Tx, id: Str, reason: Words) -> Piece {
+  claim succeeds == (old self).may_record_failure(tx.user_id, id)
+  claim @pieces.differs_only_at(old @pieces, id)
+  claim if succeeds { @pieces.row(id) == result and result.failure?.text == reason }
+
   @require_role(tx.user_id, :staff)
   var piece = error.found(@pieces.get(id))
   if piece.failure is not none {
@@ -145,6 +183,13 @@ pub fn State.report_destruction(
   mold_id: Str,
   account: Words,
 ) -> Report {
+  claim succeeds == (old self).may_report(tx.user_id, mold_id)
+  claim @reports.differs_only_at(old @reports, id)
+  claim if succeeds { @reports.row(id) == result and result.mold == mold_id }
+  claim if succeeds {
+    result.account.text == account and result.outcome is :pending
+  }
+
   @require_role(tx.user_id, :staff)
   edition = @mold_in_use(mold_id).edition
   report = Report { edition, mold: mold_id, account: statement(tx, account), outcome: :pending }
@@ -164,8 +209,9 @@ fn State.pending_report(self, id: Str) -> Report {
 // This retires the report's mold.
 pub fn State.confirm_destruction(edit self, tx: Tx, id: Str, evidence: Words) -> Report {
   claim succeeds == (old self).may_confirm(tx.user_id, id)
+  claim @reports.differs_only_at(old @reports, id)
   claim if succeeds {
-    @reports.row(id) == result and result.evidence()?.text == evidence
+    @reports.row(id) == result and result.outcome is :confirmed(saved) and saved.text == evidence
   }
 
   @require_role(tx.user_id, :witness)
@@ -181,6 +227,12 @@ pub fn State.confirm_destruction(edit self, tx: Tx, id: Str, evidence: Words) ->
 
 // This puts the report's mold back in use. Any of the staff may, since its reporter may have left.
 pub fn State.withdraw_report(edit self, tx: Tx, id: Str, reason: Words) -> Report {
+  claim succeeds == (old self).may_withdraw(tx.user_id, id)
+  claim @reports.differs_only_at(old @reports, id)
+  claim if succeeds {
+    @reports.row(id) == result and result.outcome is :withdrawn(saved) and saved.text == reason
+  }
+
   @require_role(tx.user_id, :staff)
   report = Report { ..@pending_report(id), outcome: :withdrawn(statement(tx, reason)) }
   @reports.put(id, report)

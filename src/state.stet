@@ -42,6 +42,12 @@ pub EditionIndexes is store.Indexes<Text, Edition> {
   fn add_keys(edit self, _id: Text, edition: Edition) { @artist.add(edition.artist) }
 }
 
+fn State.edition_count(self, artist_id: Str) -> Int {
+  claim result == min(@editions_of(artist_id).size(), 1 << 50)
+
+  @editions.count_by(it => it.artist, artist_id)
+}
+
 pub data MoldIndexes { edition: store.Index<Text> }
 
 pub MoldIndexes is store.Indexes<Text, Mold> {

@@ -2,6 +2,10 @@
 // on the indexes, and would share a mistake in one. These don't, so a proof would notice it.
 part of state
 
+spec fn State.editions_of(self, artist_id: Str) -> SpecMap<Text, Edition> {
+  @editions.contents().filter((_, edition) => edition.artist == artist_id)
+}
+
 // An edition's casts and proofs, apart from the failures that are recorded as destroyed.
 spec fn State.surviving(self, edition_id: Str) -> SpecMap<Text, Piece> {
   @pieces.contents().filter((_, piece) => piece.edition == edition_id and piece.failure is none)
@@ -40,23 +44,61 @@ spec fn State.has_report(self, mold_id: Str, status: ReportStatus) -> Bool {
   }
 }
 
+// ## When each change is allowed
+
+spec fn State.works_as(self, person_id: Str, role: Role) -> Bool {
+  @people.row(person_id) is some(person) and person.roles.has(role)
+}
+
+spec fn State.is_in_use(self, mold_id: Str) -> Bool {
+  is_destroyed = @has_report(mold_id, :pending) or @has_report(mold_id, :confirmed)
+  @molds.row(mold_id) is not none and not is_destroyed
+}
+
+spec fn State.may_add_edition(self, person_id: Str) -> Bool {
+  @works_as(person_id, :artist) and @editions_of(person_id).size() < 10_000
+}
+
+spec fn State.may_correct_cap(self, person_id: Str, edition_id: Str) -> Bool {
+  edition = @editions.row(edition_id) else return false
+  is_uncast = every id: Text { @pieces.row(id)?.edition != edition_id }
+  @works_as(person_id, :artist) and edition.artist == person_id and is_uncast
+}
+
+spec fn State.may_add_mold(self, person_id: Str, edition_id: Str) -> Bool {
+  @works_as(person_id, :staff) and @editions.row(edition_id) is not none
+}
+
 spec fn State.may_record(self, person_id: Str, casting: Casting) -> Bool {
-  person = @people.row(person_id) else return false
   mold = @molds.row(casting.mold) else return false
   edition = @editions.row(mold.edition) else return false
-  is_destroyed = @has_report(casting.mold, :pending) or @has_report(casting.mold, :confirmed)
   is_repeat = casting.mark is :numbered(number) and @has_issued(mold.edition, number)
   fits = casting.failure is not none or @surviving(mold.edition).size() + 1 <= edition.cap
-  person.roles.has(:staff) and not is_destroyed and not is_repeat and fits
+  @works_as(person_id, :staff) and @is_in_use(casting.mold) and not is_repeat and fits
+}
+
+spec fn State.may_record_failure(self, person_id: Str, piece_id: Str) -> Bool {
+  piece = @pieces.row(piece_id) else return false
+  @works_as(person_id, :staff) and piece.failure is none
+}
+
+spec fn State.may_report(self, person_id: Str, mold_id: Str) -> Bool {
+  @works_as(person_id, :staff) and @is_in_use(mold_id)
 }
 
 spec fn State.may_confirm(self, person_id: Str, report_id: Str) -> Bool {
-  person = @people.row(person_id) else return false
   report = @reports.row(report_id) else return false
-  person.roles.has(:witness)
+  @works_as(person_id, :witness)
     and report.outcome is :pending
     and report.account.signed.by != person_id
 }
+
+spec fn State.may_withdraw(self, person_id: Str, report_id: Str) -> Bool {
+  report = @reports.row(report_id) else return false
+  @works_as(person_id, :staff) and report.outcome is :pending
+}
+
+// ## What holds across changes
 
 spec fn retired_molds_stay_unused(before: State, after: State) -> Bool {
   every report_id: Text, piece_id: Text {
