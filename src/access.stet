@@ -31,6 +31,11 @@ pub fn State.name_of(self, person_id: Str) -> Text {
 }
 
 pub fn State.holder_of(self, token_hash: Str) -> Text? {
+  claim if result is some(id) { @people.row(id)?.token_hash == token_hash }
+  claim if result is none {
+    every id: Text { @people.row(id)?.token_hash != token_hash }
+  }
+
   (person_id, _) = try @people.find(it => it.token_hash, token_hash)
   person_id
 }
@@ -48,7 +53,7 @@ pub fn State.people_for(self, _: Registrar, wanted: Wanted) -> store.Page<(Text,
 // An edition that this person may not review gets 404, as if it didn't exist.
 fn State.reviewable_edition(self, person_id: Str, id: Str) -> Edition {
   claim if succeeds { @editions.row(id) == result }
-  claim if succeeds { result.artist == person_id or @has_role(person_id, :staff) }
+  claim succeeds == @may_review(person_id, id)
 
   edition = error.found(@editions.get(id))
   is_own = edition.artist == person_id and @has_role(person_id, :artist)
@@ -57,6 +62,9 @@ fn State.reviewable_edition(self, person_id: Str, id: Str) -> Edition {
 }
 
 pub fn State.edition_for(self, caller: SignedIn<Text>, id: Str) -> Edition {
+  claim succeeds == @may_review(caller.id, id)
+  claim if succeeds { @editions.row(id) == result }
+
   @reviewable_edition(caller.id, id)
 }
 
@@ -65,8 +73,11 @@ pub fn State.editions_for(
   caller: SignedIn<Text>,
   wanted: Wanted,
 ) -> store.Page<(Text, Edition)> {
-  claim if succeeds and not @has_role(caller.id, :staff) {
-    every item in result.items { item.1.artist == caller.id }
+  claim succeeds == (@works_as(caller.id, :staff) or @works_as(caller.id, :artist))
+  claim if succeeds {
+    every item in result.items {
+      @editions.row(item.0) == item.1 and @may_review(caller.id, item.0)
+    }
   }
 
   if @has_role(caller.id, :staff) {
@@ -86,6 +97,13 @@ pub fn State.molds_for(
   edition_id: Str,
   wanted: Wanted,
 ) -> store.Page<(Text, Mold)> {
+  claim succeeds == @may_review(caller.id, edition_id)
+  claim if succeeds {
+    every item in result.items {
+      @molds.row(item.0) == item.1 and item.1.edition == edition_id
+    }
+  }
+
   _ = @edition_for(caller, edition_id)
   molds = @molds.all_with_key(it => it.edition, edition_id)
   molds.page(wanted.from, wanted.limit, (id, mold) => (id, mold))
@@ -99,6 +117,13 @@ pub fn State.pieces_for(
   edition_id: Str,
   wanted: Wanted,
 ) -> store.Page<(Text, Piece)> {
+  claim succeeds == @may_review(caller.id, edition_id)
+  claim if succeeds {
+    every item in result.items {
+      @pieces.row(item.0) == item.1 and item.1.edition == edition_id
+    }
+  }
+
   _ = @edition_for(caller, edition_id)
   pieces = @pieces.all_with_key(it => it.edition, edition_id)
   pieces.page(wanted.from, wanted.limit, (id, piece) => (id, piece))
@@ -112,6 +137,13 @@ pub fn State.reports_for(
   edition_id: Str,
   wanted: Wanted,
 ) -> store.Page<(Text, Report)> {
+  claim succeeds == @may_review(caller.id, edition_id)
+  claim if succeeds {
+    every item in result.items {
+      @reports.row(item.0) == item.1 and item.1.edition == edition_id
+    }
+  }
+
   _ = @edition_for(caller, edition_id)
   reports = @reports.all_with_key(it => it.edition, edition_id)
   reports.page(wanted.from, wanted.limit, (id, report) => (id, report))
@@ -122,6 +154,13 @@ pub fn State.pending_reports_for(
   caller: SignedIn<Text>,
   wanted: Wanted,
 ) -> store.Page<(Text, Report)> {
+  claim succeeds == (@works_as(caller.id, :staff) or @works_as(caller.id, :witness))
+  claim if succeeds {
+    every item in result.items {
+      @reports.row(item.0) == item.1 and item.1.outcome is :pending
+    }
+  }
+
   if not @has_role(caller.id, :staff) { @require_role(caller.id, :witness) }
   reports = @reports.all_with_key(it => it.is_pending, true)
   reports.page(wanted.from, wanted.limit, (id, report) => (id, report))

@@ -44,11 +44,18 @@ spec fn State.has_report(self, mold_id: Str, status: ReportStatus) -> Bool {
   }
 }
 
-// ## When each change is allowed
+// ## Who may see what
 
 spec fn State.works_as(self, person_id: Str, role: Role) -> Bool {
   @people.row(person_id) is some(person) and person.roles.has(role)
 }
+
+spec fn State.may_review(self, person_id: Str, edition_id: Str) -> Bool {
+  edition = @editions.row(edition_id) else return false
+  @works_as(person_id, :staff) or (@works_as(person_id, :artist) and edition.artist == person_id)
+}
+
+// ## When each change is allowed
 
 spec fn State.is_in_use(self, mold_id: Str) -> Bool {
   is_destroyed = @has_report(mold_id, :pending) or @has_report(mold_id, :confirmed)
