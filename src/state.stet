@@ -1,6 +1,6 @@
 // The stored data. Its tables are private, so routes read them through access.stet and edit them
 // through changes.stet, and every edit then has to pass rules.stet.
-part access, changes, rules, terms, proofs/caps
+part access, changes, privacy, rules, terms, proofs/caps
 
 import error
 import unicode
