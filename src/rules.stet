@@ -150,6 +150,16 @@ pub State is saved_state.Stored {
       proved require if before.numbers_are_unique() { after.numbers_are_unique() }
       proof caps_are_kept(before, after)
       proved require if before.caps_hold() { after.caps_hold() }
+      proved require if before.retirements_are_witnessed() { after.retirements_are_witnessed() }
+      proved require if before.one_report_stands_per_mold() { after.one_report_stands_per_mold() }
+      proved require if before.rows_belong_to_their_editions() {
+        after.rows_belong_to_their_editions()
+      }
+
+      proved require if before.entries_name_enrolled_people() {
+        after.entries_name_enrolled_people()
+      }
+
       proved require retired_molds_stay_unused(before, after)
     }
   }

@@ -17,24 +17,12 @@ spec fn State.is_within_cap(self, edition_id: Str) -> Bool {
   @surviving(edition_id).size() <= edition.cap
 }
 
-spec fn State.caps_hold(self) -> Bool {
-  every edition_id: Text { @is_within_cap(edition_id) }
-}
-
 spec fn State.has_issued(self, edition_id: Str, number: Int) -> Bool {
   any id: Text {
     @pieces.row(id) is some(piece)
       and piece.edition == edition_id
       and piece.mark is :numbered(borne)
       and borne == number
-  }
-}
-
-spec fn State.numbers_are_unique(self) -> Bool {
-  every one: Text, other: Text {
-    if @pieces.row(one) is some(a) and @pieces.row(other) is some(b) {
-      if a.edition == b.edition and a.mark is :numbered(_) and a.mark == b.mark { one == other }
-    }
   }
 }
 
@@ -105,7 +93,63 @@ spec fn State.may_withdraw(self, person_id: Str, report_id: Str) -> Bool {
   @works_as(person_id, :staff) and report.outcome is :pending
 }
 
-// ## What holds across changes
+// ## What holds of all the rows, after every change
+
+spec fn State.numbers_are_unique(self) -> Bool {
+  every one: Text, other: Text {
+    if @pieces.row(one) is some(a) and @pieces.row(other) is some(b) {
+      if a.edition == b.edition and a.mark is :numbered(_) and a.mark == b.mark { one == other }
+    }
+  }
+}
+
+spec fn State.caps_hold(self) -> Bool {
+  every edition_id: Text { @is_within_cap(edition_id) }
+}
+
+spec fn State.retirements_are_witnessed(self) -> Bool {
+  every id: Text {
+    if @reports.row(id) is some(report) and report.outcome is :confirmed(evidence) {
+      evidence.signed.by != report.account.signed.by
+    }
+  }
+}
+
+// So withdrawing a report does put its mold back in use, and no mold is retired twice.
+spec fn State.one_report_stands_per_mold(self) -> Bool {
+  every one: Text, other: Text {
+    if @reports.row(one) is some(a) and @reports.row(other) is some(b) and a.mold == b.mold {
+      one == other or a.outcome is :withdrawn(_) or b.outcome is :withdrawn(_)
+    }
+  }
+}
+
+// So a piece counts against the cap of the edition that it was cast for, and a report shows an
+// artist no other's mold.
+spec fn State.rows_belong_to_their_editions(self) -> Bool {
+  every id: Text {
+    (if @molds.row(id) is some(mold) { @editions.row(mold.edition) is not none })
+      and (if @pieces.row(id) is some(piece) { @molds.row(piece.mold)?.edition == piece.edition })
+      and (if @reports.row(id) is some(report) {
+        @molds.row(report.mold)?.edition == report.edition
+      })
+  }
+}
+
+spec fn State.is_enrolled(self, person_id: Str) -> Bool { @people.row(person_id) is not none }
+
+spec fn State.entries_name_enrolled_people(self) -> Bool {
+  every id: Text {
+    (if @editions.row(id) is some(edition) { @is_enrolled(edition.artist) })
+      and (if @molds.row(id) is some(mold) { @is_enrolled(mold.recorded.by) })
+      and (if @pieces.row(id) is some(piece) { @is_enrolled(piece.recorded.by) })
+      and (if @pieces.row(id)?.failure is some(failure) { @is_enrolled(failure.signed.by) })
+      and (if @reports.row(id) is some(report) { @is_enrolled(report.account.signed.by) })
+      and (if @reports.row(id)?.outcome is some(:confirmed(closing) | :withdrawn(closing)) {
+        @is_enrolled(closing.signed.by)
+      })
+  }
+}
 
 spec fn retired_molds_stay_unused(before: State, after: State) -> Bool {
   every report_id: Text, piece_id: Text {
@@ -120,4 +164,8 @@ spec fn retired_molds_stay_unused(before: State, after: State) -> Bool {
 pub proof fn new_state_is_valid() {
   claim State {}.numbers_are_unique()
   claim State {}.caps_hold()
+  claim State {}.retirements_are_witnessed()
+  claim State {}.one_report_stands_per_mold()
+  claim State {}.rows_belong_to_their_editions()
+  claim State {}.entries_name_enrolled_people()
 }
