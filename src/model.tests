@@ -3,7 +3,7 @@
 // it, and takes nothing from the server but ids and times.
 import json { Json }
 import server/scenarios { Reply, TestClient, kill, start, wait }
-import ./helpers { enroll, id_of, with_server }
+import ./helpers { enroll, id_of, registrar, with_server }
 
 with scenarios
 
@@ -11,9 +11,10 @@ with scenarios
 
 // The ranges are small, so that steps often meet at one number, mold or report. A position counts
 // round and round its list.
-type Who = sam | dee | wes | ann
+type Who = sam | dee | wes | ann | bo
+type Job = artist | staff | witness
 type Small = Int where 1 <= it <= 3
-type Position = Int where 0 <= it <= 3
+type Position = Int where 0 <= it <= 4
 
 // `anyone_fit` is the first who has the role for it, which keeps most steps from being refused.
 type Actor = anyone_fit | just(Who)
@@ -29,9 +30,12 @@ type Step =
   | report(Actor, Position)
   | confirm(Actor, Position)
   | withdraw(Actor, Position)
+  | toggle_job(Who, Job)
+  | replace_token(Who)
+  | revoke_token(Who)
   | crash
 
-type Steps = List<Step> where it.size <= 30
+type Steps = List<Step> where it.size <= 40
 
 // ## The model
 
@@ -74,10 +78,18 @@ data Report is Json {
   withdrawal: Said? = none,
 }
 
-data Person { named: Named, roles: List<Text>, client: TestClient }
+data Profile is Json { id: Text, name: Text, roles: List<Text>, has_token: Bool }
+
+// `client` sends the last token that they were given, even if that has been revoked.
+data Person { named: Named, roles: List<Text>, client: TestClient, has_token: Bool = true }
+
+fn Person.profile(self) -> Profile {
+  Profile { id: @named.id, name: @named.name, roles: @roles, has_token: @has_token }
+}
 
 data Model {
   people: List<Person>,
+  replaced_tokens: List<TestClient> = [],
   editions: List<Edition> = [],
   molds: List<Mold> = [],
   pieces: List<Piece> = [],
@@ -87,7 +99,8 @@ data Model {
 fn Model.actor(self, actor: Actor, role: Str) -> Person {
   match actor {
     :just(who) => @people[Int(who)]
-    :anyone_fit => @people.first_where(person => person.roles.has(role)) else @people[0]
+    :anyone_fit =>
+      @people.first_where(person => person.has_token and person.roles.has(role)) else @people[0]
   }
 }
 
@@ -113,7 +126,14 @@ fn Model.set_mold_status(edit self, id: Str, status: Str) {
 // Returns whether a write was done. It has to get the first status whose condition holds.
 fn Person.is_done(self, reply: Reply, role: Str, refusals: [(Bool, Int)], success: Int) -> Bool {
   refusal = refusals.first_where(((applies, _)) => applies)?.1
-  expected = if not @roles.has(role) { 403 } else { refusal else success }
+  expected = if not @has_token {
+    401
+  } else if not @roles.has(role) {
+    403
+  } else {
+    refusal else success
+  }
+
   expect reply.status() == expected
   expected == success
 }
@@ -255,6 +275,29 @@ fn Model.withdraw(edit self, by: Person, at: Int, reason: Str) {
   expect json.decode_strict<Report>(reply.body) == @reports[at]
 }
 
+fn Model.toggle_job(edit self, who: Who, toggled: Job) {
+  edit person = @people[Int(who)]
+  jobs = Job.all.filter(job => person.roles.has(job.name) != (job == toggled))
+  person.roles = jobs.map(job => "{job.name}")
+  body = json.object().put("roles", person.roles).finish()
+  reply = registrar().put("/people/{person.named.id}/roles", body)
+  expect json.decode_strict<Profile>(reply.body) == person.profile()
+}
+
+fn Model.replace_token(edit self, who: Who) {
+  edit person = @people[Int(who)]
+  @replaced_tokens.push(person.client)
+  reply = registrar().post("/people/{person.named.id}/token", "")
+  person.client = person.client.with_login(reply, token_at: "token")
+  person.has_token = true
+}
+
+fn Model.revoke_token(edit self, who: Who) {
+  edit person = @people[Int(who)]
+  expect registrar().delete("/people/{person.named.id}/token").status() == 204
+  person.has_token = false
+}
+
 // `text` is this step's alone, so an entry that shows another's text is noticed.
 fn Model.take_step(edit self, step: Step, text: Str) {
   match step {
@@ -275,6 +318,12 @@ fn Model.take_step(edit self, step: Step, text: Str) {
     :withdraw(by, at) => if @reports.size > 0 {
       @withdraw(@actor(by, "staff"), at % @reports.size, text)
     }
+    :toggle_job(who, job) => {
+      @toggle_job(who, job)
+      @expect_view_of(@people[Int(who)])
+    }
+    :replace_token(who) => @replace_token(who)
+    :revoke_token(who) => @revoke_token(who)
     :crash => {
       kill()
       start([])
@@ -309,12 +358,55 @@ fn Model.expect_register(self, client: TestClient, edition: Edition) {
   expect read_all<Report>(client, "{path}/reports") == @reports.filter(it => it.edition == id)
 }
 
-fn Model.expect_registers(self) {
-  artist = @people[Int(Who.ann)].client
-  expect read_all<Edition>(artist, "/editions") == @editions
-  for edition in @editions { @expect_register(artist, edition) }
-  expect read_all<Report>(@people[Int(Who.wes)].client, "/reports/pending")
-    == @reports.filter(report => report.status == "pending")
+fn expect_refused(client: TestClient, edition: Edition, status: Int) {
+  for list in ["", "/molds", "/pieces", "/reports"] {
+    expect client.get("/editions/{edition.id}{list}").status() == status
+  }
+}
+
+fn Person.may_review(self, edition: Edition) -> Bool {
+  @roles.has("staff") or (@roles.has("artist") and edition.artist == @named)
+}
+
+// Expects this person to be shown all that their roles allow, and to be refused the rest.
+fn Model.expect_view_of(self, person: Person) {
+  Person { client, roles, .. } = person
+  if not person.has_token {
+    for path in ["/me", "/editions", "/reports/pending"] { expect client.get(path).status() == 401 }
+    return expect_refused(client, @editions[0], 401)
+  }
+
+  expect json.decode_strict<Profile>(client.get("/me").body) == person.profile()
+  if roles.has("staff") or roles.has("artist") {
+    expect read_all<Edition>(client, "/editions") == @editions.filter(it => person.may_review(it))
+  } else {
+    expect client.get("/editions").status() == 403
+  }
+
+  if roles.has("staff") or roles.has("witness") {
+    pending = @reports.filter(it => it.status == "pending")
+    expect read_all<Report>(client, "/reports/pending") == pending
+  } else {
+    expect client.get("/reports/pending").status() == 403
+  }
+
+  for edition in @editions {
+    if person.may_review(edition) {
+      @expect_register(client, edition)
+    } else {
+      expect_refused(client, edition, 404)
+    }
+  }
+}
+
+fn Model.expect_every_view(self) {
+  expect read_all<Profile>(registrar(), "/people") == @people.map(person => person.profile())
+  for client in @replaced_tokens { expect client.get("/me").status() == 401 }
+  for edition in @editions { expect_refused(registrar(), edition, 404) }
+  for person in @people { @expect_view_of(person) }
+
+  // The steps may have left nobody who can see everything.
+  @expect_view_of(enrolled("Newcomer", ["staff"]))
 }
 
 // ## Tests
@@ -324,13 +416,16 @@ fn enrolled(name: Str, roles: [Str]) -> Person {
   Person { named: Named { id: id_of(client), name }, roles: roles.map(role => copy role), client }
 }
 
-// Ann has an edition of two with two molds, and an edition of one with one.
+// Ann has an edition of two with two molds, and an edition of one with one. Bo has an edition
+// of one with one mold.
 const opening: List<Step> = [
   :add_edition(:just(:ann), 2),
   :add_edition(:just(:ann), 1),
   :add_mold(:just(:sam), 0),
   :add_mold(:just(:dee), 0),
   :add_mold(:just(:sam), 1),
+  :add_edition(:just(:bo), 1),
+  :add_mold(:just(:sam), 2),
 ]
 
 fn expect_agreement(steps: [Step]) {
@@ -341,6 +436,7 @@ fn expect_agreement(steps: [Step]) {
         enrolled("Dee", ["staff", "witness"]),
         enrolled("Wes", ["witness"]),
         enrolled("Ann", ["artist"]),
+        enrolled("Bo", ["artist"]),
       ],
     }
 
@@ -349,7 +445,7 @@ fn expect_agreement(steps: [Step]) {
       model.take_step(step, " Step {i}: \"Héron\"\n")
     }
 
-    model.expect_registers()
+    model.expect_every_view()
   })
 }
 
@@ -374,6 +470,37 @@ test "the server agrees with plain lists about a register that has every kind of
     :confirm(:just(:dee), 1),
     :confirm(:just(:wes), 1),
     :report(:just(:sam), 2),
+    :crash,
+  ])
+}
+
+test "the server agrees with plain lists when people change jobs and tokens" {
+  expect_agreement([
+    // Sam can't witness Sam's own report, in a new job and with a new token.
+    :cast(:just(:sam), 0, 1),
+    :report(:just(:sam), 0),
+    :toggle_job(:sam, :witness),
+    :toggle_job(:sam, :staff),
+    :replace_token(:sam),
+    :confirm(:just(:sam), 0),
+    :withdraw(:just(:sam), 0),
+
+    // A new job doesn't bring back a revoked token, and Wes's confirmation outlasts Wes's job.
+    :revoke_token(:wes),
+    :toggle_job(:wes, :artist),
+    :confirm(:just(:wes), 0),
+    :replace_token(:wes),
+    :confirm(:just(:wes), 0),
+    :toggle_job(:wes, :witness),
+
+    // Bo sees Ann's editions only while on the staff, and can't set their caps even then.
+    :toggle_job(:bo, :staff),
+    :set_cap(:just(:bo), 1, 3),
+    :proof(:just(:bo), 1),
+    :toggle_job(:bo, :staff),
+    :toggle_job(:ann, :artist),
+    :set_cap(:just(:ann), 1, 3),
+    :revoke_token(:dee),
     :crash,
   ])
 }
