@@ -66,6 +66,15 @@ test "someone who loses a role can't see its rows, even by repeating a request" 
   })
 }
 
+test "an artist who repeats another's idempotency key isn't sent their edition" {
+  with_server(() => {
+    ann = enroll("Ann", ["artist"]).with_header("idempotency-key", "first")
+    bo = enroll("Bo", ["artist"]).with_header("idempotency-key", "first")
+    (anns, bos) = (add_edition(ann, 8), add_edition(bo, 8))
+    expect anns != bos and bo.get("/editions/{bos}").text_at("artist.name") == "Bo"
+  })
+}
+
 test "the artist can correct the cap until something is cast" {
   with_foundry(cap: 80, it => {
     path = "/editions/{it.edition}/cap"

@@ -1,6 +1,6 @@
 // What survives crashes, power failures, lost replies and a bad disk.
 import tasks
-import server/scenarios { Reply, power_loss, set_disk_fault, start, wait }
+import server/scenarios { Reply, move_clock, power_loss, set_disk_fault, start, wait }
 import ./helpers {
   Foundry, added_id, cast, cast_proof, confirm_report, id_of, record_failure, refusal, registrar,
   report_mold, with_foundry,
@@ -68,5 +68,35 @@ test "a token that's revoked while its request runs saves nothing" {
 
     expect revoked.status() == 204 and refusal(late) == "401 token_revoked"
     expect it.ann.get("/editions/{it.edition}").int_at("total") == 0
+  })
+}
+
+test "a role that's taken away while its request runs saves nothing" {
+  with_foundry(cap: 1, it => {
+    (path, report) = ("/people/{id_of(it.wes)}/roles", added_id(report_mold(it.sam, it.mold)))
+    set_disk_fault(:slow(2s))
+    (dismissed, late) = tasks.all(
+      () => registrar().put(path, `{"roles":[]}`),
+      () => {
+        wait(1s)
+        confirm_report(it.wes, report)
+      },
+    )
+
+    expect dismissed.status() == 200 and refusal(late) == "403 wrong_role"
+    expect it.ann.get("/editions/{it.edition}/reports").text_at("items.0.status") == "pending"
+  })
+}
+
+test "a register stays in the order of entry when the clock is set back" {
+  with_foundry(cap: 2, it => {
+    first = added_id(cast(it.sam, it.mold, 2))
+    power_loss()
+    move_clock(-24h)
+    start([])
+    second = added_id(cast(it.sam, it.mold, 1))
+
+    pieces = it.ann.get("/editions/{it.edition}/pieces")
+    expect pieces.text_at("items.0.id") == first and pieces.text_at("items.1.id") == second
   })
 }

@@ -1,8 +1,8 @@
-// Tests that find every route by themselves, including any that's added later.
+// Tests of the whole server. Most find every route by themselves, including any that's added later.
 import json
 import server/access_test { Customer }
 import server/request_search
-import server/scenarios { TestClient }
+import server/scenarios { TestClient, run_command }
 import ./helpers {
   add_edition, added_id, cast, confirm_report, enroll, record_failure, registrar, with_server,
   withdraw_report,
@@ -48,4 +48,12 @@ test "each route keeps artists apart" {
 test "no sequence of requests breaks a rule" (seed: request_search.Seed) {
   set_time_limit(5m)
   request_search.run(with_server, seed, set_up_artist)
+}
+
+test "the server won't start with a registrar's token that's missing or under 16 bytes" {
+  token = each("", "fifteen-bytes-.")
+  scenarios.run(main, autostart: false, settings: ["REGISTRAR_TOKEN={token}"], () => {
+    ended = run_command("")
+    expect ended.exit_code == 2 and ended.stderr.contains("REGISTRAR_TOKEN")
+  })
 }

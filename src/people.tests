@@ -1,3 +1,4 @@
+import tasks
 import server/scenarios { anonymous, count_writes_containing, kill, start }
 import ./helpers { enroll, id_of, refusal, registrar, try_enroll, with_server }
 
@@ -19,6 +20,14 @@ test "nobody is enrolled twice under one name, even after a crash" {
     kill()
     start([])
     expect refusal(try_enroll(" ann ITO", ["witness"])) == "409 name_taken"
+  })
+}
+
+test "when one name is enrolled twice at once, only one gets it" {
+  with_server(() => {
+    names = ["Ann Ito", "ANN ITO "]
+    replies = simulate(only: [], () => tasks.map_index(2, i => try_enroll(names[i], ["witness"])))
+    expect replies.map(reply => reply.status()).sorted() == [201, 409]
   })
 }
 

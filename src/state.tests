@@ -61,6 +61,16 @@ test "only the registrar changes people" {
     == "only the registrar changes people"
 }
 
+// The routes test the caller's rank first, so no scene gets this far.
+test "each edit of people refuses anyone but the registrar" {
+  var state = sample()
+  tx = saved_state.fake_tx("sam", Moment.epoch())
+  newcomer = Person { name: "cy", roles: [], token_hash: none }
+  expect state.enroll(tx, "cy", newcomer) fails error.Error { status: 403, .. }
+  expect state.set_roles(tx, "sam", [:witness]) fails error.Error { status: 403, .. }
+  expect state.set_token(tx, "wes", "known") fails error.Error { status: 403, .. }
+}
+
 test "nobody is removed or renamed" {
   renamed = Person { name: "someone else", roles: [], token_hash: none }
   expect broken_rule("registrar", state => state.add_person("sam", [])) == "none"
@@ -84,6 +94,15 @@ test "only an edition's cap changes, and only before casting" {
   expect broken_rule("ann", state => state.editions.put("heron", raised)) == rule
   expect broken_rule("bo", state => state.editions.put(each("heron", "uncast"), edition_by("bo")))
     == rule
+}
+
+test "an edition is never removed, retitled or redated, even before casting" {
+  rule = "only an edition's cap changes, and only before casting"
+  retitled = Edition { ..edition_by("ann"), title: "Egret" }
+  redated = Edition { ..edition_by("ann"), entered_at: Moment.epoch() - 1h }
+  expect broken_rule("ann", state => state.editions.put("uncast", each(retitled, redated))) == rule
+  expect broken_rule("ann", state => state.editions.remove("uncast"))
+    == "only its artist enters an edition"
 }
 
 test "an artist has at most 10,000 editions" {
@@ -166,6 +185,12 @@ test "staff report a mold that's in use" {
     ("sam", "sam", "nothing"),
   )
   expect broken_rule(user, state => state.reports.put("new", report_by(signer, mold, :pending)))
+    == "staff report a mold that's in use"
+}
+
+test "a report is in the edition of its mold" {
+  stray = Report { ..report_by("sam", "rubber", :pending), edition: "uncast" }
+  expect broken_rule("sam", state => state.reports.put("new", stray))
     == "staff report a mold that's in use"
 }
 

@@ -1,0 +1,64 @@
+// Tries each limit in NOTES.md and README.md at its edge, on every route that has it.
+import json
+import server/scenarios { Reply, TestClient }
+import ./helpers { add_edition, add_mold, added_id, cast, registrar, report_mold, with_foundry }
+
+with scenarios
+
+// Expects 400 for a text that's blank or one character too long, and then sends the longest.
+// `others` is the rest of the body.
+fn send_longest(client: TestClient, path: Str, field: Str, limit: Int, others: Str = "") -> Reply {
+  for text in ["", " \u{a0}\n", "x".repeat(limit + 1)] {
+    expect client.post(path, "\{{others}\"{field}\":{json.quote(text)}}").status() == 400
+  }
+
+  longest = "é".repeat(limit)
+  reply = client.post(path, "\{{others}\"{field}\":\"{longest}\"}")
+  expect reply.status() is 200 | 201 and reply.contains(longest)
+  reply
+}
+
+test "names, titles and labels have 1 to 200 characters" {
+  with_foundry(cap: 1, it => {
+    _ = send_longest(registrar(), "/people", "name", 200, `"roles":[],`)
+    _ = send_longest(it.ann, "/editions", "title", 200, `"cap":1,`)
+    _ = send_longest(it.sam, "/editions/{it.edition}/molds", "label", 200)
+  })
+}
+
+test "other texts have 1 to 4,000 characters" {
+  with_foundry(cap: 2, it => {
+    mold = "/molds/{it.mold}"
+    piece = added_id(send_longest(it.sam, "{mold}/casts", "note", 4_000, `"number":1,`))
+    _ = send_longest(it.sam, "{mold}/proofs", "note", 4_000)
+    _ = send_longest(it.sam, "{mold}/failures", "reason", 4_000)
+    _ = send_longest(it.sam, "/pieces/{piece}/failure", "reason", 4_000)
+
+    mistaken = added_id(send_longest(it.sam, "{mold}/reports", "account", 4_000))
+    _ = send_longest(it.sam, "/reports/{mistaken}/withdrawal", "reason", 4_000)
+    report = added_id(report_mold(it.sam, it.mold))
+    _ = send_longest(it.wes, "/reports/{report}/confirmation", "evidence", 4_000)
+  })
+}
+
+test "caps and numbers run from 1 to 1,000,000,000" {
+  with_foundry(cap: 1, it => {
+    (cap, failures) = ("/editions/{it.edition}/cap", "/molds/{it.mold}/failures")
+    for beyond in [0, 1_000_000_001] {
+      expect it.ann.put(cap, json.object().put("cap", beyond).finish()).status() == 400
+      failed = json.object().put("reason", "Short pour.").put("number", beyond).finish()
+      expect it.sam.post(failures, failed).status() == 400
+    }
+
+    expect it.ann.put(cap, `{"cap":1000000000}`).int_at("cap") == 1_000_000_000
+    mold = add_mold(it.sam, add_edition(it.ann, 1_000_000_000))
+    expect cast(it.sam, mold, 1_000_000_000).int_at("number") == 1_000_000_000
+  })
+}
+
+test "a page has 1 to 200 rows" {
+  with_foundry(cap: 1, it => {
+    for limit in [0, 201] { expect it.ann.get("/editions?limit={limit}").status() == 400 }
+    expect it.ann.get("/editions?limit=200").int_at("items.size") == 1
+  })
+}
