@@ -6,6 +6,7 @@
 - **May a mold be used between the report of its destruction and the confirmation?** Assumed not, since the cast would contradict the report. The mold isn't retired yet, though: staff can withdraw a mistaken report, and go on casting.
 - **May an edition get a new mold once one is retired?** Assumed so, since molds wear out. The cap and the numbers belong to the edition, whichever mold is used.
 - **May a number be higher than the cap?** Assumed so. If cast 3 of 8 fails, its replacement can't be 3 again, and may have to be 9.
+- **May an artist learn that others are making entries?** Assumed so, as long as they can't tell whose or what. An id starts with a counter that keeps lists in order, and shows how many rows anyone added earlier in the same millisecond. If the clock is set back, it counts every new row until the clock catches up. Hiding that would take random ids, and another way to order each list.
 
 ## Rules that must always hold
 1. No number is issued twice in an edition, even if the cast that bore it was destroyed.
