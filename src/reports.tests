@@ -69,6 +69,14 @@ test "only staff report, and only a witness with evidence confirms" {
   })
 }
 
+test "a mold isn't retired on evidence that can't be seen" {
+  with_foundry(cap: 8, it => {
+    path = "/reports/{added_id(report_mold(it.sam, it.mold))}/confirmation"
+    expect it.wes.post(path, `{"evidence":"\u200b"}`).status() == 400
+    expect it.mold_status() == "reported_destroyed"
+  })
+}
+
 test "nothing is cast from a mold that's reported destroyed or retired" {
   with_foundry(cap: 8, it => {
     first = added_id(cast(it.sam, it.mold, 1))
