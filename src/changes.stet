@@ -7,17 +7,26 @@ part of state
 
 fn sign(tx: Tx) -> Signature { Signature { by: tx.user_id, at: tx.now } }
 
-fn statement(tx: Tx, text: Words) -> Statement { Statement { text, signed: sign(tx) } }
+fn statement(tx: Tx, text: VisibleWords) -> Statement { Statement { text, signed: sign(tx) } }
 
 // ## People
 
-pub fn State.enroll(edit self, tx: Tx, id: Str, take person: Person) {
+pub fn State.enroll(
+  edit self,
+  tx: Tx,
+  id: Str,
+  name: VisibleName,
+  roles: [Role],
+  token_hash: Str,
+) -> Person {
   require_registrar(tx)
-  if @people.count_by(it => it.name, unicode.name_key(person.name)) > 0 {
+  if @people.count_by(it => it.name, unicode.name_key(name)) > 0 {
     fail error.conflict("Someone of that name is already enrolled.", code: "name_taken")
   }
 
+  person = Person { name, roles, token_hash }
   @people.insert(id, person)
+  person
 }
 
 pub fn State.set_roles(edit self, tx: Tx, id: Str, roles: [Role]) -> Person {
@@ -52,7 +61,7 @@ pub fn State.set_token(edit self, tx: Tx, id: Str, token_hash: Text?) -> Person 
 // Editions are all that an artist adds, so this keeps one artist from filling the store.
 const max_editions_per_artist = 10_000
 
-pub fn State.add_edition(edit self, tx: Tx, id: Str, title: Name, cap: Cap) -> Edition {
+pub fn State.add_edition(edit self, tx: Tx, id: Str, title: VisibleName, cap: Cap) -> Edition {
   claim succeeds == (old self).may_add_edition(tx.user_id)
   claim @editions.differs_only_at(old @editions, id)
   claim if succeeds {
@@ -91,7 +100,7 @@ pub fn State.correct_cap(edit self, tx: Tx, id: Str, cap: Cap) -> Edition {
 
 // ## Molds
 
-pub fn State.add_mold(edit self, tx: Tx, id: Str, edition_id: Str, label: Name) -> Mold {
+pub fn State.add_mold(edit self, tx: Tx, id: Str, edition_id: Str, label: VisibleName) -> Mold {
   claim succeeds == (old self).may_add_mold(tx.user_id, edition_id)
   claim @molds.differs_only_at(old @molds, id)
   claim if succeeds {
@@ -158,7 +167,7 @@ pub fn State.record_piece(edit self, tx: Tx, id: Str, casting: Casting) -> Piece
 
 // Records that a cast or a proof turned out to have failed, and was destroyed. That frees its place
 // under the cap, but not its number.
-pub fn State.record_failure(edit self, tx: Tx, id: Str, reason: Words) -> Piece {
+pub fn State.record_failure(edit self, tx: Tx, id: Str, reason: VisibleWords) -> Piece {
   claim succeeds == (old self).may_record_failure(tx.user_id, id)
   claim @pieces.differs_only_at(old @pieces, id)
   claim if succeeds { @pieces.row(id) == result and result.failure?.text == reason }
@@ -181,7 +190,7 @@ pub fn State.report_destruction(
   tx: Tx,
   id: Str,
   mold_id: Str,
-  account: Words,
+  account: VisibleWords,
 ) -> Report {
   claim succeeds == (old self).may_report(tx.user_id, mold_id)
   claim @reports.differs_only_at(old @reports, id)
@@ -207,7 +216,7 @@ fn State.pending_report(self, id: Str) -> Report {
 }
 
 // This retires the report's mold.
-pub fn State.confirm_destruction(edit self, tx: Tx, id: Str, evidence: Words) -> Report {
+pub fn State.confirm_destruction(edit self, tx: Tx, id: Str, evidence: VisibleWords) -> Report {
   claim succeeds == (old self).may_confirm(tx.user_id, id)
   claim @reports.differs_only_at(old @reports, id)
   claim if succeeds {
@@ -226,7 +235,7 @@ pub fn State.confirm_destruction(edit self, tx: Tx, id: Str, evidence: Words) ->
 }
 
 // This puts the report's mold back in use. Any of the staff may, since its reporter may have left.
-pub fn State.withdraw_report(edit self, tx: Tx, id: Str, reason: Words) -> Report {
+pub fn State.withdraw_report(edit self, tx: Tx, id: Str, reason: VisibleWords) -> Report {
   claim succeeds == (old self).may_withdraw(tx.user_id, id)
   claim @reports.differs_only_at(old @reports, id)
   claim if succeeds {

@@ -42,15 +42,9 @@ data NewPerson is Json { name: Name, roles: List<Role> }
 
 fn add(registrar: Registrar, request: Request, new: NewPerson) -> Response {
   token = auth.new_token()
-  person = Person {
-    name: new.name,
-    roles: without_repeats(new.roles),
-    token_hash: codec.hex(token.hash),
-  }
-
   response = database.write(request, registrar.caller, (state, tx) => {
     id = tx.new_id()
-    state.enroll(tx, id, person)
+    person = state.enroll(tx, id, new.name, without_repeats(new.roles), codec.hex(token.hash))
     Created(view(id, person)).respond()
   })
 

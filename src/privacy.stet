@@ -46,12 +46,12 @@ pub fn refused_read_tells_nothing(
 // Each edit that names a row of a register.
 pub type Edit =
   | correct_cap(Cap)
-  | add_mold(Name)
+  | add_mold(VisibleName)
   | record_piece(Casting)
-  | record_failure(Words)
-  | report(Words)
-  | confirm(Words)
-  | withdraw(Words)
+  | record_failure(VisibleWords)
+  | report(VisibleWords)
+  | confirm(VisibleWords)
+  | withdraw(VisibleWords)
 
 fn State.refusal_of_edit(edit self, tx: Tx, asked: Edit, id: Str, new_id: Str) -> error.Error? {
   {

@@ -1,6 +1,7 @@
 // The rows that the registry stores. None of them is Json, so a field that's added here isn't sent
 // to clients by accident.
 import unicode
+import ./visible { shows_something }
 
 pub type Name = Text
   where not unicode.trim(it).is_empty() and it.char_count() <= 200,
@@ -9,6 +10,11 @@ pub type Name = Text
 pub type Words = Text
   where not unicode.trim(it).is_empty() and it.char_count() <= 4_000,
     "must be 1 to 4000 characters, and not blank"
+
+// What an edit accepts. Rows have the wider types above, since a saved row that didn't fit its type
+// couldn't be loaded.
+pub type VisibleName = Name where shows_something(it), "must have a character that can be seen"
+pub type VisibleWords = Words where shows_something(it), "must have a character that can be seen"
 
 pub type Role = artist | staff | witness
 
@@ -48,8 +54,12 @@ pub data Piece {
 } where mark is not :unmarked or failure is not none
 
 // What staff say of a new piece.
-pub data Casting { mold: Text, mark: Mark, note: Words? = none, failure: Words? = none }
-  where mark is not :unmarked or failure is not none
+pub data Casting {
+  mold: Text,
+  mark: Mark,
+  note: VisibleWords? = none,
+  failure: VisibleWords? = none,
+} where mark is not :unmarked or failure is not none
 
 // A report that a mold was destroyed. A confirmation has the witness's evidence, and a
 // withdrawal has its reason.

@@ -10,8 +10,8 @@ import server/store
 import server/verbs
 import ./paging { Wanted }
 import ./rows {
-  Cap, Casting, Edition, Mark, Mold, MoldStatus, Name, Person, Piece, Report, ReportStatus, Role,
-  Signature, Statement, Words,
+  Cap, Casting, Edition, Mark, Mold, MoldStatus, Person, Piece, Report, ReportStatus, Role,
+  Signature, Statement, VisibleName, VisibleWords,
 }
 
 // Every table is keyed by an id from `tx.new_id()`, and so is in the order that rows were added.

@@ -1,6 +1,6 @@
 // These tests break each rule in rules.stet on purpose. The routes never do, so nothing else would
 // notice if a rule were weakened or removed.
-import ./rows { Outcome }
+import ./rows { Name, Outcome }
 
 // Ann and Bo are artists, Sam is on the staff, Wes is a witness, and Dee does both of those jobs.
 fn sample() -> State {
@@ -65,8 +65,7 @@ test "only the registrar changes people" {
 test "each edit of people refuses anyone but the registrar" {
   var state = sample()
   tx = saved_state.fake_tx("sam", Moment.epoch())
-  newcomer = Person { name: "cy", roles: [], token_hash: none }
-  expect state.enroll(tx, "cy", newcomer) fails error.Error { status: 403, .. }
+  expect state.enroll(tx, "cy", "Cy", [], "hash") fails error.Error { status: 403, .. }
   expect state.set_roles(tx, "sam", [:witness]) fails error.Error { status: 403, .. }
   expect state.set_token(tx, "wes", "known") fails error.Error { status: 403, .. }
 }
