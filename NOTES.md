@@ -27,5 +27,5 @@
 - No two people have the same name, ignoring case and outer spaces, so that nobody is enrolled twice by accident.
 - The registrar can't read or write a register with their own token.
 - An edition that the caller may not see gets 404. A write that needs a role they lack gets 403.
-- Names, titles and labels have up to 200 characters, and other texts up to 4,000. None may be blank. Caps and numbers run from 1 to 1,000,000,000.
+- Names, titles and labels have up to 200 characters, and other texts up to 4,000. Each needs a character that can be seen, so spaces, control characters and zero-width ones aren't enough. Caps and numbers run from 1 to 1,000,000,000.
 - An artist has at most 10,000 editions. Staff have no quota, so that no quota can keep a real cast out of the register.

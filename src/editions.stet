@@ -3,7 +3,7 @@ import json { Json }
 import server/http { Created, Reply, Request, Response, SignedIn }
 import server/verbs { Verbs }
 import ./paging { Listing, Wanted, listing }
-import ./rows { Cap, Edition, Name }
+import ./rows { Cap, Edition, VisibleName }
 import ./state { database, State }
 import ./views { Named, named }
 
@@ -47,7 +47,7 @@ fn show(caller: SignedIn<Text>, request: Request, id: Str) -> EditionView {
   database.read(request, state => view(state, id, state.edition_for(caller, id)))
 }
 
-data NewEdition is Json { title: Name, cap: Cap }
+data NewEdition is Json { title: VisibleName, cap: Cap }
 
 fn add(caller: SignedIn<Text>, request: Request, new: NewEdition) -> Response {
   database.write(request, caller, (state, tx) => {

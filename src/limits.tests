@@ -8,7 +8,7 @@ with scenarios
 // Expects 400 for a text that's blank or one character too long, and then sends the longest.
 // `others` is the rest of the body.
 fn send_longest(client: TestClient, path: Str, field: Str, limit: Int, others: Str = "") -> Reply {
-  for text in ["", " \u{a0}\n", "x".repeat(limit + 1)] {
+  for text in ["", " \u{a0}\n", "\u{200b} \u{ad}\u{0}", "x".repeat(limit + 1)] {
     expect client.post(path, "\{{others}\"{field}\":{json.quote(text)}}").status() == 400
   }
 

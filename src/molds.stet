@@ -3,7 +3,7 @@ import json { Json }
 import server/http { Created, Reply, Request, Response, SignedIn }
 import server/verbs { Verbs }
 import ./paging { Listing, Wanted, listing }
-import ./rows { Mold, MoldStatus, Name }
+import ./rows { Mold, MoldStatus, VisibleName }
 import ./state { database, State }
 import ./views { SignatureView, signature_view }
 
@@ -36,7 +36,7 @@ fn list(caller: SignedIn<Text>, request: Request, id: Str, wanted: Wanted) -> Li
   })
 }
 
-data NewMold is Json { label: Name }
+data NewMold is Json { label: VisibleName }
 
 fn add(caller: SignedIn<Text>, request: Request, id: Str, new: NewMold) -> Response {
   database.write(request, caller, (state, tx) => {

@@ -5,7 +5,7 @@ import server/auth
 import server/http { Created, Reply, Request, Response, SignedIn }
 import server/verbs { Verbs }
 import ./paging { Listing, Wanted, listing }
-import ./rows { Name, Person, Role }
+import ./rows { Person, Role, VisibleName }
 import ./state { database, Registrar }
 
 pub fn add_routes(edit router: http.Router<Text>) {
@@ -38,7 +38,7 @@ fn list(registrar: Registrar, request: Request, wanted: Wanted) -> Listing<Perso
 
 fn without_repeats(roles: [Role]) -> List<Role> { Role.all.filter(role => roles.has(role)) }
 
-data NewPerson is Json { name: Name, roles: List<Role> }
+data NewPerson is Json { name: VisibleName, roles: List<Role> }
 
 fn add(registrar: Registrar, request: Request, new: NewPerson) -> Response {
   token = auth.new_token()

@@ -3,7 +3,7 @@ import json { Json }
 import server/http { Created, Reply, Request, Response, SignedIn }
 import server/verbs { Verbs }
 import ./paging { Listing, Wanted, listing }
-import ./rows { Casting, Mark, Number, Piece, Words }
+import ./rows { Casting, Mark, Number, Piece, VisibleWords }
 import ./state { database, State }
 import ./views { SignatureView, StatementView, signature_view, statement_view }
 
@@ -59,20 +59,20 @@ fn record(caller: SignedIn<Text>, request: Request, casting: Casting) -> Respons
   })
 }
 
-data NewCast is Json { number: Number, note: Words? }
+data NewCast is Json { number: Number, note: VisibleWords? }
 
 fn record_cast(caller: SignedIn<Text>, request: Request, id: Str, new: NewCast) -> Response {
   record(caller, request, Casting { mold: id, mark: :numbered(new.number), note: new.note })
 }
 
-data NewProof is Json { note: Words? }
+data NewProof is Json { note: VisibleWords? }
 
 fn record_proof(caller: SignedIn<Text>, request: Request, id: Str, new: NewProof) -> Response {
   record(caller, request, Casting { mold: id, mark: :proof, note: new.note })
 }
 
 // `number` is the one that the cast bore, if it had been given one.
-data FailedCast is Json { reason: Words, number: Number? }
+data FailedCast is Json { reason: VisibleWords, number: Number? }
 
 fn record_failed_cast(
   caller: SignedIn<Text>,
@@ -84,7 +84,7 @@ fn record_failed_cast(
   record(caller, request, Casting { mold: id, mark, failure: new.reason })
 }
 
-data LaterFailure is Json { reason: Words }
+data LaterFailure is Json { reason: VisibleWords }
 
 fn record_later_failure(
   caller: SignedIn<Text>,

@@ -3,7 +3,7 @@ import json { Json }
 import server/http { Created, Reply, Request, Response, SignedIn }
 import server/verbs { Verbs }
 import ./paging { Listing, Wanted, listing }
-import ./rows { Report, ReportStatus, Words }
+import ./rows { Report, ReportStatus, VisibleWords }
 import ./state { database, State }
 import ./views { StatementView, statement_view }
 
@@ -61,7 +61,7 @@ fn list_pending(caller: SignedIn<Text>, request: Request, wanted: Wanted) -> Lis
   })
 }
 
-data NewReport is Json { account: Words }
+data NewReport is Json { account: VisibleWords }
 
 fn add(caller: SignedIn<Text>, request: Request, id: Str, new: NewReport) -> Response {
   database.write(request, caller, (state, tx) => {
@@ -71,7 +71,7 @@ fn add(caller: SignedIn<Text>, request: Request, id: Str, new: NewReport) -> Res
   })
 }
 
-data Confirmation is Json { evidence: Words }
+data Confirmation is Json { evidence: VisibleWords }
 
 fn confirm(caller: SignedIn<Text>, request: Request, id: Str, given: Confirmation) -> Response {
   database.write(request, caller, (state, tx) => {
@@ -80,7 +80,7 @@ fn confirm(caller: SignedIn<Text>, request: Request, id: Str, given: Confirmatio
   })
 }
 
-data Withdrawal is Json { reason: Words }
+data Withdrawal is Json { reason: VisibleWords }
 
 fn withdraw(caller: SignedIn<Text>, request: Request, id: Str, given: Withdrawal) -> Response {
   database.write(request, caller, (state, tx) => {
