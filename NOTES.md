@@ -16,6 +16,7 @@
 5. What has been entered in a register is never lost or rewritten, and names who entered it. The one exception is a cap that's corrected before anything is cast.
 6. Only an edition's artist sets its cap, and only foundry staff record its molds and pieces.
 7. An artist never sees another artist's editions, unless they also work as staff or as a witness.
+8. Nobody is enrolled under a name that's in use, so that one person doesn't become two by accident. Case, the kind and number of spaces, and characters that can't be seen make no difference to a name.
 
 ## Other rules
 - Staff give each cast's number, in any order. Proofs aren't numbered.
@@ -24,7 +25,6 @@
 - A sound piece that's destroyed later, as in a fire, still counts, so there's no route for recording that.
 - A mold has at most one pending report. Any of the staff may withdraw it, and it stays in the register.
 - Nobody is removed or renamed, since entries name them. When someone leaves, revoke their token or take away their roles. Their entries stand.
-- No two people have the same name, ignoring case and outer spaces, so that nobody is enrolled twice by accident.
 - The registrar can't read or write a register with their own token.
 - An edition that the caller may not see gets 404. A write that needs a role they lack gets 403.
 - Names, titles and labels have up to 200 characters, and other texts up to 4,000. Each needs a character that can be seen, so spaces, control characters and zero-width ones aren't enough. Caps and numbers run from 1 to 1,000,000,000.

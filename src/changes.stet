@@ -20,7 +20,7 @@ pub fn State.enroll(
   token_hash: Str,
 ) -> Person {
   require_registrar(tx)
-  if @people.count_by(it => it.name, unicode.name_key(name)) > 0 {
+  if @people_named(name) > 0 {
     fail error.conflict("Someone of that name is already enrolled.", code: "name_taken")
   }
 

@@ -17,6 +17,14 @@ pub State is saved_state.Stored {
     kept_names_stay = tx.keeps_rule("nobody is removed or renamed", names_stay)
     proved require kept_names_stay
 
+    names_unique = people.all_changes(before.people, (_, was, now) => match (was, now) {
+      (none, some(person)) => after.people_named(person.name) == 1
+      else => true
+    })
+
+    kept_names_unique = tx.keeps_rule("nobody is enrolled under another's name", names_unique)
+    proved require kept_names_unique
+
     // ## Editions
     by_artist = editions.all_changes(before.editions, (_, _, now) => {
       now?.artist == tx.user_id and before.has_role(tx.user_id, :artist)

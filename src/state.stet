@@ -3,7 +3,6 @@
 part access, changes, privacy, rules, terms, proofs/caps
 
 import error
-import unicode
 import server/http { SignedIn }
 import server/saved_state { Tx }
 import server/store
@@ -13,6 +12,7 @@ import ./rows {
   Cap, Casting, Edition, Mark, Mold, MoldStatus, Person, Piece, Report, ReportStatus, Role,
   Signature, Statement, VisibleName, VisibleWords,
 }
+import ./visible
 
 // Every table is keyed by an id from `tx.new_id()`, and so is in the order that rows were added.
 pub type State {
@@ -31,9 +31,17 @@ pub data PersonIndexes { name: store.Index<Text>, token_hash: store.Index<Text> 
 
 pub PersonIndexes is store.Indexes<Text, Person> {
   fn add_keys(edit self, _id: Text, person: Person) {
-    @name.add_unique(unicode.name_key(person.name))
+    // A rule keeps new names apart. If this were unique, a store that already had two names with
+    // one key wouldn't load, and nobody can be renamed.
+    @name.add(visible.name_key(person.name))
     if person.token_hash is some(hash) { @token_hash.add_unique(hash) }
   }
+}
+
+fn State.people_named(self, name: Str) -> Int {
+  claim (result > 0) == @is_name_taken(name)
+
+  @people.count_by(it => it.name, visible.name_key(name))
 }
 
 pub data EditionIndexes { artist: store.Index<Text> }

@@ -79,6 +79,23 @@ test "nobody is removed or renamed" {
     == "nobody is removed or renamed"
 }
 
+test "nobody is enrolled under another's name" {
+  rule = "nobody is enrolled under another's name"
+  expect broken_rule("registrar", state => state.add_person("Sam\u{200b}", [:witness])) == rule
+  expect broken_rule("registrar", state => {
+    for name in ["cy", "Cy"] { state.add_person(name, []) }
+  }) == rule
+}
+
+test "two people who already share a name can still be dismissed" {
+  var before = sample(), tx = saved_state.fake_tx("registrar", Moment.epoch(), registrar_rank)
+  before.add_person("Sam\u{200b}", [:witness])
+  var after = copy before
+  _ = after.set_roles(tx, "Sam\u{200b}", [])
+  saved_state.run_rules(before, after, edit tx)
+  expect tx.broken_rule is none
+}
+
 test "only its artist enters an edition" {
   expect broken_rule("bo", state => state.editions.put("new", edition_by("bo"))) == "none"
   (user, artist) = each(("bo", "ann"), ("sam", "sam"))

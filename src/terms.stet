@@ -50,6 +50,12 @@ spec fn State.is_in_use(self, mold_id: Str) -> Bool {
   @molds.row(mold_id) is not none and not is_destroyed
 }
 
+spec fn State.is_name_taken(self, name: Str) -> Bool {
+  any id: Text {
+    @people.row(id) is some(person) and visible.name_key(person.name) == visible.name_key(name)
+  }
+}
+
 spec fn State.may_add_edition(self, person_id: Str) -> Bool {
   @works_as(person_id, :artist) and @editions_of(person_id).size() < 10_000
 }

@@ -16,3 +16,13 @@ expect not shows_something(
 
 expect not shows_something(each("\u{0}", "\u{1f}", "\u{7f}", "\u{fe0f} \u{e0041}"))
 expect shows_something(each("a", ".", "\u{200b}7", "鷺", "🗿", "می\u{200c}خواهم", "👩\u{200d}🎨"))
+
+// Two names have the same key if they show the same words, apart from case.
+pub fn name_key(name: Str) -> Text {
+  var seen = ""
+  for c in name.chars {
+    if is_gap(c) { seen.push(' ') } else if leaves_a_mark(c) { seen.push_char(c) }
+  }
+
+  unicode.name_key(seen.words().list().join(" "))
+}
