@@ -1,8 +1,7 @@
 // Every edit that can be made to the State. Each is made for `tx.user_id`, which a route can't set.
 //
 // The rules would all hold if every edit were refused, or saved something other than what was
-// asked. So each edit of a register, a role or a token claims exactly when it's accepted, and what
-// it saves.
+// asked. So each edit claims exactly when it's accepted, and what it saves.
 part of state
 
 fn sign(tx: Tx) -> Signature { Signature { by: tx.user_id, at: tx.now } }
@@ -19,6 +18,11 @@ pub fn State.enroll(
   roles: [Role],
   token_hash: Str,
 ) -> Person {
+  claim succeeds == (tx.role == registrar_rank and not (old self).is_name_taken(name))
+  claim @people.differs_only_at(old @people, id)
+  claim if succeeds { @people.row(id) == result and result.name == name }
+  claim if succeeds { result.roles == roles and result.token_hash == token_hash }
+
   require_registrar(tx)
   if @people_named(name) > 0 {
     fail error.conflict("Someone of that name is already enrolled.", code: "name_taken")
