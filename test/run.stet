@@ -1,14 +1,12 @@
 // Checks the built server with real sockets and files: the largest texts, a race of thousands of
-// requests for one edition, and a kill. It's run in an empty folder, with the program's path in
-// PROGRAM, a free port in PORT, and its address in URL.
+// requests for one edition, and a kill.
 import exec
 import json { Json }
-import settings
 import tasks
 import unix
 import web
+import ./common { Added, enroll, start }
 
-const registrar_token = "the-registrars-long-token"
 const cap = 2_000
 
 // This many casts have the longest note, so that whole pages are full of them.
@@ -19,36 +17,10 @@ const longest_name = "🗿".repeat(200)
 const longest_words = "🗿".repeat(4_000)
 const longest_words_escaped = `\ud83d\uddff`.repeat(4_000)
 
-data Enrolled is Json { token: Text }
-data Added is Json { id: Text }
 data Edition is Json { total: Int }
 data Piece is Json { number: Int, note: Text? }
 data Report is Json { status: Text }
 data Pieces is Json { items: List<Piece>, next: Text? }
-
-// Starts the server, and waits until it says that it's ready.
-fn start() -> exec.Child {
-  program = settings.program("PROGRAM") else panic("PROGRAM isn't set")
-  options = exec.Start {
-    output: :pipe,
-    settings: [exec.EnvVar { name: "REGISTRAR_TOKEN", value: registrar_token }],
-    overrides: exec.any_environment(),
-  }
-
-  :started(server) = exec.start(program, options) else panic("the server didn't start")
-  if Exec.stream(server, :output)?.next() is none { panic("the server didn't start") }
-  server
-}
-
-fn client(token: Str) -> web.Client {
-  url = settings.url("URL") else panic("URL isn't set")
-  web.Client { site: web.site(url), auth: web.bearer_from_secret(copy token, url) }
-}
-
-fn enroll(name: Str, role: Str) -> web.Client {
-  body = json.object().put("name", name).put("roles", [role]).finish()
-  client(client(registrar_token).post_json<Enrolled>("/people", body).token)
-}
 
 // Returns the response's status.
 fn cast(staff: web.Client, mold: Str, number: Int) -> u16 {

@@ -1,0 +1,34 @@
+// What the scripts share. Each is run in an empty folder, with the program's path in PROGRAM, a
+// free port in PORT, and its address in URL.
+import exec
+import json { Json }
+import settings
+import web
+
+const registrar_token = "the-registrars-long-token"
+
+data Enrolled is Json { token: Text }
+pub data Added { id: Text }
+pub Added is Json
+
+// Starts the server, and waits until it says that it's ready.
+pub fn start(more_settings: [exec.EnvVar] = []) -> exec.Child {
+  program = settings.program("PROGRAM") else panic("PROGRAM isn't set")
+  var all_settings = copy more_settings
+  all_settings.push(exec.EnvVar { name: "REGISTRAR_TOKEN", value: registrar_token })
+  options = exec.Start { output: :pipe, settings: all_settings, overrides: exec.any_environment() }
+
+  :started(server) = exec.start(program, options) else panic("the server didn't start")
+  if Exec.stream(server, :output)?.next() is none { panic("the server didn't start") }
+  server
+}
+
+fn client(token: Str) -> web.Client {
+  url = settings.url("URL") else panic("URL isn't set")
+  web.Client { site: web.site(url), auth: web.bearer_from_secret(copy token, url) }
+}
+
+pub fn enroll(name: Str, role: Str) -> web.Client {
+  body = json.object().put("name", name).put("roles", [role]).finish()
+  client(client(registrar_token).post_json<Enrolled>("/people", body).token)
+}
