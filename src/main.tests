@@ -2,7 +2,7 @@
 import json
 import server/access_test { Customer }
 import server/request_search
-import server/scenarios { TestClient, run_command }
+import server/scenarios { TestClient, run_command, served_routes }
 import ./helpers {
   add_edition, added_id, cast, confirm_report, enroll, record_failure, registrar, with_server,
   withdraw_report,
@@ -48,6 +48,43 @@ test "each route keeps artists apart" {
 test "no sequence of requests breaks a rule" (seed: request_search.Seed) {
   set_time_limit(5m)
   request_search.run(with_server, seed, set_up_artist)
+}
+
+// A write that adds no row still stores its response, for a day. So each write has to be closed to
+// artists, or stop them after one call for each edition that they may have, and no sooner.
+test "no route lets an artist store without limit" {
+  set_time_limit(5m)
+  bodies = Map.of_pairs([
+    ("/editions", `{"title":"Heron","cap":8}`),
+    ("/editions/:id/cap", `{"cap":8}`),
+    ("/editions/:id/molds", `{"label":"Rubber"}`),
+    ("/molds/:id/casts", `{"number":1}`),
+    ("/molds/:id/failures", `{"reason":"Cracked."}`),
+    ("/pieces/:id/failure", `{"reason":"Cracked."}`),
+    ("/molds/:id/reports", `{"account":"Cut up."}`),
+    ("/reports/:id/confirmation", `{"evidence":"I saw it."}`),
+    ("/reports/:id/withdrawal", `{"reason":"A mistake."}`),
+  ])
+
+  with_server(() => {
+    (ann, bo) = (enroll("Ann", ["artist"]), enroll("Bo", ["artist"]))
+    edition = add_edition(ann, 8)
+    for (method, pattern) in served_routes().filter(route => route.0 != "GET") {
+      (path, body) = (pattern.replace(":id", edition), bodies.get(pattern) else "\{}")
+      artist = if pattern.contains(":id") { ann } else { bo }  // Ann has used one of her quota.
+      var done = 0, status = 0
+      while done <= 10_000 {
+        status =
+          artist.with_header("idempotency-key", "{path}-{done}").call(method, path, body).status()
+        if status >= 400 { break }
+        done += 1
+      }
+
+      // A 400 or a 404 means that a new route needs a body or an id here.
+      expect status is 403 | 409 | 429
+      expect done == if status == 403 { 0 } else { 10_000 }
+    }
+  })
 }
 
 test "the server won't start with a registrar's token that's missing or under 16 bytes" {
