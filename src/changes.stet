@@ -62,8 +62,8 @@ pub fn State.set_token(edit self, tx: Tx, id: Str, token_hash: Text?) -> Person 
 
 // ## Editions
 
-// Editions are all that an artist adds, so this keeps one artist from filling the store.
-const max_editions_per_artist = 10_000
+// Editions are the only rows that an artist adds, so this bounds their share of the tables.
+pub const max_editions_per_artist = 10_000
 
 pub fn State.add_edition(edit self, tx: Tx, id: Str, title: VisibleName, cap: Cap) -> Edition {
   claim succeeds == (old self).may_add_edition(tx.user_id)

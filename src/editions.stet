@@ -1,10 +1,11 @@
 // The routes by which artists enter editions, and they and the staff review them.
 import json { Json }
 import server/http { Created, Reply, Request, Response, SignedIn }
+import server/rate
 import server/verbs { Verbs }
 import ./paging { Listing, Wanted, listing }
 import ./rows { Cap, Edition, VisibleName }
-import ./state { database, State }
+import ./state { database, max_editions_per_artist, State }
 import ./views { Named, named }
 
 pub fn add_routes(edit router: http.Router<Text>) {
@@ -59,7 +60,12 @@ fn add(caller: SignedIn<Text>, request: Request, new: NewEdition) -> Response {
 
 data NewCap is Json { cap: Cap }
 
+// A correction adds no row, but its response is stored for a day under its idempotency key. This
+// bounds those, and still lets an artist correct every cap that they have.
+const corrections = rate.Rate { name: "cap corrections", n: max_editions_per_artist, per: 24h }
+
 fn correct_cap(caller: SignedIn<Text>, request: Request, id: Str, new: NewCap) -> Response {
+  rate.enforce(corrections, caller.id)
   database.write(request, caller, (state, tx) => {
     edition = state.correct_cap(tx, id, new.cap)
     http.json_of(200, view(state, id, edition))

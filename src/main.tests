@@ -2,7 +2,7 @@
 import json
 import server/access_test { Customer }
 import server/request_search
-import server/scenarios { TestClient, run_command, served_routes }
+import server/scenarios { TestClient, run_command, served_routes, wait }
 import ./helpers {
   add_edition, added_id, cast, confirm_report, enroll, record_failure, registrar, with_server,
   withdraw_report,
@@ -84,6 +84,12 @@ test "no route lets an artist store without limit" {
       expect status is 403 | 409 | 429
       expect done == if status == 403 { 0 } else { 10_000 }
     }
+
+    // Ann's limit is hers alone, and only lasts a day.
+    bos = bo.get("/editions").text_at("items.0.id")
+    expect bo.put("/editions/{bos}/cap", `{"cap":9}`).status() == 200
+    wait(25h)
+    expect ann.put("/editions/{edition}/cap", `{"cap":9}`).status() == 200
   })
 }
 
