@@ -1,7 +1,8 @@
 // Every edit that can be made to the State. Each is made for `tx.user_id`, which a route can't set.
 //
 // The rules would all hold if every edit were refused, or saved something other than what was
-// asked. So each edit claims exactly when it's accepted, and what it saves.
+// asked. So each edit claims exactly when it's accepted, what it saves, and that it leaves every
+// other row and table alone.
 part of state
 
 fn sign(tx: Tx) -> Signature { Signature { by: tx.user_id, at: tx.now } }
@@ -20,6 +21,7 @@ pub fn State.enroll(
 ) -> Person {
   claim succeeds == (tx.role == registrar_rank and not (old self).is_name_taken(name))
   claim @people.differs_only_at(old @people, id)
+  claim identical(self, State { ..old self, people: @people })
   claim if succeeds { @people.row(id) == result and result.name == name }
   claim if succeeds { result.roles == roles and result.token_hash == token_hash }
 
@@ -36,6 +38,7 @@ pub fn State.enroll(
 pub fn State.set_roles(edit self, tx: Tx, id: Str, roles: [Role]) -> Person {
   claim succeeds == (tx.role == registrar_rank and (old @people).row(id) is not none)
   claim @people.differs_only_at(old @people, id)
+  claim identical(self, State { ..old self, people: @people })
   claim if succeeds { @people.row(id) == result and result.roles == roles }
   claim @people.row(id)?.token_hash == (old @people).row(id)?.token_hash
 
@@ -49,6 +52,7 @@ pub fn State.set_roles(edit self, tx: Tx, id: Str, roles: [Role]) -> Person {
 pub fn State.set_token(edit self, tx: Tx, id: Str, token_hash: Text?) -> Person {
   claim succeeds == (tx.role == registrar_rank and (old @people).row(id) is not none)
   claim @people.differs_only_at(old @people, id)
+  claim identical(self, State { ..old self, people: @people })
   claim @people.row(id)?.roles == (old @people).row(id)?.roles
   claim if succeeds {
     @people.row(id) == result and result.token_hash == token_hash
@@ -68,6 +72,7 @@ pub const max_editions_per_artist = 10_000
 pub fn State.add_edition(edit self, tx: Tx, id: Str, title: VisibleName, cap: Cap) -> Edition {
   claim succeeds == (old self).may_add_edition(tx.user_id)
   claim @editions.differs_only_at(old @editions, id)
+  claim identical(self, State { ..old self, editions: @editions })
   claim if succeeds {
     @editions.row(id) == result and result.title == title and result.cap == cap
   }
@@ -85,6 +90,7 @@ pub fn State.add_edition(edit self, tx: Tx, id: Str, title: VisibleName, cap: Ca
 pub fn State.correct_cap(edit self, tx: Tx, id: Str, cap: Cap) -> Edition {
   claim succeeds == (old self).may_correct_cap(tx.user_id, id)
   claim @editions.differs_only_at(old @editions, id)
+  claim identical(self, State { ..old self, editions: @editions })
   claim if succeeds { @editions.row(id) == result and result.cap == cap }
 
   @require_role(tx.user_id, :artist)
@@ -107,6 +113,7 @@ pub fn State.correct_cap(edit self, tx: Tx, id: Str, cap: Cap) -> Edition {
 pub fn State.add_mold(edit self, tx: Tx, id: Str, edition_id: Str, label: VisibleName) -> Mold {
   claim succeeds == (old self).may_add_mold(tx.user_id, edition_id)
   claim @molds.differs_only_at(old @molds, id)
+  claim identical(self, State { ..old self, molds: @molds })
   claim if succeeds {
     @molds.row(id) == result and result.edition == edition_id and result.label == label
   }
@@ -134,6 +141,7 @@ fn State.mold_in_use(self, id: Str) -> Mold {
 pub fn State.record_piece(edit self, tx: Tx, id: Str, casting: Casting) -> Piece {
   claim succeeds == (old self).may_record(tx.user_id, casting)
   claim @pieces.differs_only_at(old @pieces, id)
+  claim identical(self, State { ..old self, pieces: @pieces })
   claim if succeeds {
     @pieces.row(id) == result and result.mold == casting.mold and result.mark == casting.mark
   }
@@ -174,6 +182,7 @@ pub fn State.record_piece(edit self, tx: Tx, id: Str, casting: Casting) -> Piece
 pub fn State.record_failure(edit self, tx: Tx, id: Str, reason: VisibleWords) -> Piece {
   claim succeeds == (old self).may_record_failure(tx.user_id, id)
   claim @pieces.differs_only_at(old @pieces, id)
+  claim identical(self, State { ..old self, pieces: @pieces })
   claim if succeeds { @pieces.row(id) == result and result.failure?.text == reason }
 
   @require_role(tx.user_id, :staff)
@@ -198,6 +207,7 @@ pub fn State.report_destruction(
 ) -> Report {
   claim succeeds == (old self).may_report(tx.user_id, mold_id)
   claim @reports.differs_only_at(old @reports, id)
+  claim identical(self, State { ..old self, reports: @reports })
   claim if succeeds { @reports.row(id) == result and result.mold == mold_id }
   claim if succeeds {
     result.account.text == account and result.outcome is :pending
@@ -223,6 +233,7 @@ fn State.pending_report(self, id: Str) -> Report {
 pub fn State.confirm_destruction(edit self, tx: Tx, id: Str, evidence: VisibleWords) -> Report {
   claim succeeds == (old self).may_confirm(tx.user_id, id)
   claim @reports.differs_only_at(old @reports, id)
+  claim identical(self, State { ..old self, reports: @reports })
   claim if succeeds {
     @reports.row(id) == result and result.outcome is :confirmed(saved) and saved.text == evidence
   }
@@ -242,6 +253,7 @@ pub fn State.confirm_destruction(edit self, tx: Tx, id: Str, evidence: VisibleWo
 pub fn State.withdraw_report(edit self, tx: Tx, id: Str, reason: VisibleWords) -> Report {
   claim succeeds == (old self).may_withdraw(tx.user_id, id)
   claim @reports.differs_only_at(old @reports, id)
+  claim identical(self, State { ..old self, reports: @reports })
   claim if succeeds {
     @reports.row(id) == result and result.outcome is :withdrawn(saved) and saved.text == reason
   }
