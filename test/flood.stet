@@ -9,9 +9,9 @@ import ./common { Added, enroll, start }
 const senders = 32
 
 // Sends a write over and over until it's refused. If it's `keyed`, each has a new idempotency key,
-// and so the server stores its response too.
-fn flood(artist: web.Client, method: Str, path: Url, body: Str, keyed: Bool) {
-  _ = tasks.map_index(senders, max_tasks: senders, sender => {
+// and so the server stores its response too. Returns how many were done.
+fn flood(artist: web.Client, method: Str, path: Url, body: Str, keyed: Bool) -> Int {
+  counts = tasks.map_index(senders, max_tasks: senders, sender => {
     var count = 0
     loop {
       key = "{method}-{sender}-{count}"
@@ -22,6 +22,8 @@ fn flood(artist: web.Client, method: Str, path: Url, body: Str, keyed: Bool) {
       count += 1
     }
   })
+
+  counts.sum()
 }
 
 fn main() {
@@ -31,11 +33,13 @@ fn main() {
   edition = artist.post_json<Added>("/editions", new_edition).id
   mold = staff.post_json<Added>("/editions/{edition}/molds", `{"label":"Rubber"}`).id
 
-  flood(artist, "PUT", "/editions/{edition}/cap", `{"cap":8}`, keyed: true)
-  for keyed in [true, false] { flood(artist, "POST", "/editions", new_edition, keyed) }
+  corrected = flood(artist, "PUT", "/editions/{edition}/cap", `{"cap":8}`, keyed: true)
+  entered = flood(artist, "POST", "/editions", new_edition, keyed: true)
+    + flood(artist, "POST", "/editions", new_edition, keyed: false)
 
   cast = web.Request { method: "POST", body: :bytes("application/json", `{"number":1}`) }
   if staff.send("/molds/{mold}/casts", cast).status() != 201 { panic("the cast was kept out") }
+  if corrected != 10_000 or entered != 9_999 { panic("the artist didn't stop at their limits") }
 
   _ = exec.stop(server, :kill, 0s)
 }
