@@ -1,16 +1,7 @@
 # Notes
 
 ## Open questions for the owner
-- **May two molds of an edition have the same label?** Assumed so, since the spec doesn't say what identifies a mold. But if "Rubber A" is recorded twice, by mistake or after it's retired, staff can go on casting from the second entry. Unique labels would stop that, and a replacement mold would then need a new one. Likewise, a sculpture that's entered twice has two caps and two runs of numbers.
-- **Does a failure need a witness?** Assumed not, since the spec only asks for one for molds. So one of the staff can record any piece as destroyed, even years later, and cast another in its place. The register shows who did.
-- **May a cast be entered late, once its mold is reported destroyed?** Assumed not, since it can't be told from a new cast. So if a failed cast 2 wasn't entered in time, the register doesn't know that 2 was used, and will issue it from another mold.
-- **Should the register show what the registrar does?** Assumed not. The registrar can give a witness a new token and confirm a report with it. The entry names the witness, whose own token just stops working, and only the server's log shows that it was replaced.
-- **Is there one foundry?** Assumed so: all staff work on every edition, and any witness may confirm any report. Several foundries would need staff to be appointed to editions.
-- **May a cap be amended?** Assumed not, since raising it would dilute the casts that exist. The artist can correct it only until something has been cast, and the earlier figure isn't kept. After that, even a mistyped 80 for 8 stands.
-- **May a mold be used between the report of its destruction and the confirmation?** Assumed not, since the cast would contradict the report. The mold isn't retired yet, though: staff can withdraw a mistaken report, and go on casting.
-- **May an edition get a new mold once one is retired?** Assumed so, since molds wear out. The cap and the numbers belong to the edition, whichever mold is used.
-- **May a number be higher than the cap?** Assumed so. If cast 3 of 8 fails, its replacement can't be 3 again, and may have to be 9.
-- **May an artist learn that others are making entries?** Assumed so, as long as they can't tell whose or what. An id starts with a counter that keeps lists in order, and shows how many rows anyone added earlier in the same millisecond. If the clock is set back, it counts every new row until the clock catches up. So one write on a clock that's a year fast lets an artist count everyone's new rows for a year. Hiding that would take random ids, and another way to order each list.
+- **May two molds of an edition have the same label?** Assumed so, since the spec doesn't say what identifies a mold. But if "Rubber A" is recorded twice, by mistake or after it's retired, staff can go on casting from the second entry. Unique labels would stop that, and a replacement mold would then need a new one.
 
 ## Rules that must always hold
 1. No number is issued twice in an edition, even if the cast that bore it was destroyed.
@@ -21,17 +12,32 @@
 6. Only an edition's artist sets its cap, and only foundry staff record its molds and pieces.
 7. An artist never sees another artist's editions, unless they also work as staff or as a witness.
 8. Nobody is enrolled under a name that's in use, so that one person doesn't become two by accident. Case, the kind and number of spaces, and characters that can't be seen make no difference to a name. Letters that only look alike, such as a Latin and a Cyrillic a, do.
+9. Once anything is cast, an edition's cap never rises, and is never below its total.
+10. Every cap that an edition has had since its first cast stays in the register.
 
 ## Other rules
-- Staff give each cast's number, in any order. Proofs aren't numbered.
-- A failure that's destroyed at once can be recorded even when the edition is full. It uses up any number that it bore, and fixes the cap as any cast does.
+- There's one foundry. All staff work on every edition, and any witness may confirm any report but their own.
+- An artist may give two editions the same title, as with "Untitled". They're separate editions, each with its own cap and numbers.
+- Before anything is cast, the artist can set any cap, and the earlier figure isn't kept.
+- Once anything is cast, the artist's new cap gets the first of these that applies:
+  - A higher cap gets 409 `cap_fixed`, even if the edition once had it.
+  - The same cap gets 200, and records nothing.
+  - A cap below the `total` gets 409 `cap_below_total`. Destroyed failures don't count, and the numbers that were issued don't matter.
+  - After 10 lowerings, another gets 409 `too_many_lowerings`.
+  - Any other gets 200, is listed in `cap_lowerings`, and binds at once, even if every mold is retired.
+- A new mold may follow a retired one. The cap and the numbers belong to the edition, whichever mold is used.
+- Staff give each cast's number, in any order, and it may be higher than the cap. Proofs aren't numbered.
+- A failure needs no witness. So one of the staff can record any piece as destroyed, and cast another in its place. The register shows who did.
+- A failure that's destroyed at once can be recorded even when the edition is full. It uses up any number that it bore, and stops the cap from rising as any cast does.
 - A recorded piece can be marked as a failure after its mold is retired. That can't be undone.
 - A sound piece that's destroyed later, as in a fire, still counts, so there's no route for recording that.
-- A mold has at most one pending report. Any of the staff may withdraw it, and it stays in the register.
+- Nothing is cast or entered as a new piece from a mold that's reported destroyed. So the register never learns the number of a failed cast that wasn't entered in time, and may issue it from another mold.
+- A mold has at most one pending report. Any of the staff may withdraw it, which puts the mold back in use, and it stays in the register.
 - Nobody is removed or renamed, since entries name them. When someone leaves, revoke their token or take away their roles. Their entries stand.
 - An entry's time is the machine's clock, so a wrong clock can date a cast after its mold's retirement. Each list is still in the order of entry.
 - A `from` that isn't a list's `next` gets the first page. A page of long texts may have fewer rows than `limit`, so only a null `next` ends a list.
-- The registrar can't read or write a register with their own token.
+- The registrar is trusted, and the register doesn't show what they do. They can't read or write a register with their own token, but they can make one for a witness and confirm a report with it. Only the server's log shows that the token was replaced.
+- An id may show that others are making entries, but not whose or what. It starts with a counter of the rows that anyone added earlier in the same millisecond. If the clock is set back, that counts every new row until the clock catches up.
 - An edition that the caller may not see gets 404. A write that needs a role they lack gets 403.
 - Names, titles and labels have up to 200 characters, and other texts up to 4,000. Each needs a character that can be seen, so spaces, control characters and zero-width ones aren't enough. Caps and numbers run from 1 to 1,000,000,000.
-- An artist has at most 10,000 editions, and gets 429 after asking for 10,000 corrections of a cap in a day. Staff have no quota, so that no quota can keep a real cast out of the register.
+- An artist has at most 10,000 editions, and gets 429 after asking for 10,000 corrections of a cap in a day, whether before or after casting, and whether or not they were refused. Staff have no quota, so that no quota can keep a real cast out of the register.
