@@ -33,8 +33,12 @@ pub fn add_edition(artist: TestClient, cap: Int) -> Text {
   added_id(artist.post("/editions", json.object().put("title", "Heron").put("cap", cap).finish()))
 }
 
-pub fn add_mold(staff: TestClient, edition: Str) -> Text {
-  added_id(staff.post("/editions/{edition}/molds", `{"label":"Rubber"}`))
+pub fn try_add_mold(staff: TestClient, edition: Str, label: Str) -> Reply {
+  staff.post("/editions/{edition}/molds", json.object().put("label", label).finish())
+}
+
+pub fn add_mold(staff: TestClient, edition: Str, label: Str = "Rubber A") -> Text {
+  added_id(try_add_mold(staff, edition, label))
 }
 
 pub fn cast(staff: TestClient, mold: Str, number: Int) -> Reply {
@@ -61,8 +65,8 @@ pub fn withdraw_report(staff: TestClient, report: Str) -> Reply {
   staff.post("/reports/{report}/withdrawal", `{"reason":"It was another mold."}`)
 }
 
-// Ann is the artist of an edition that has one mold. Sam is on the staff, Wes is a witness, and Dee
-// does both of those jobs.
+// Ann is the artist of an edition that has one mold, "Rubber A". Sam is on the staff, Wes is a
+// witness, and Dee does both of those jobs.
 pub data Foundry {
   ann: TestClient,
   sam: TestClient,

@@ -4,8 +4,8 @@ import server/access_test { Customer }
 import server/request_search
 import server/scenarios { TestClient, run_command, served_routes, wait }
 import ./helpers {
-  add_edition, added_id, cast, confirm_report, enroll, record_failure, registrar, with_server,
-  withdraw_report,
+  add_edition, add_mold, added_id, cast, confirm_report, enroll, record_failure, registrar,
+  with_server, withdraw_report,
 }
 
 with scenarios
@@ -22,7 +22,7 @@ fn set_up_artist(name: Str) -> Customer {
   witness = enroll("{name}'s witness", ["witness"])
 
   edition = add_edition(artist, 2)
-  molds = List.filled_by(3, _ => add_named(founder, "/editions/{edition}/molds", "label", name))
+  molds = List.filled_by(3, i => add_mold(founder, edition, "mold {i} made for {name}"))
   expect record_failure(founder, added_id(cast(founder, molds[0], 1))).status() == 200
   _ = add_named(founder, "/molds/{molds[0]}/proofs", "note", name)
 

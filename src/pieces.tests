@@ -26,14 +26,14 @@ test "a number is issued once in an edition, whichever mold is used" {
   with_foundry(cap: 8, it => {
     expect cast(it.sam, it.mold, 1).status() == 201
     expect refusal(cast(it.sam, it.mold, 1)) == "409 number_taken"
-    expect refusal(cast(it.dee, add_mold(it.sam, it.edition), 1)) == "409 number_taken"
+    expect refusal(cast(it.dee, add_mold(it.sam, it.edition, "Spare"), 1)) == "409 number_taken"
     expect cast(it.sam, add_mold(it.sam, add_edition(it.ann, 8)), 1).status() == 201
   })
 }
 
 test "casts and proofs count together against the cap" {
   with_foundry(cap: 3, it => {
-    spare = add_mold(it.sam, it.edition)
+    spare = add_mold(it.sam, it.edition, "Spare")
     expect cast(it.sam, it.mold, 1).status() == 201
     expect cast_proof(it.sam, it.mold).status() == 201
     expect it.ann.get("/editions/{it.edition}").int_at("remaining") == 1

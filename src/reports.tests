@@ -25,7 +25,7 @@ test "a mold is retired once a witness confirms its destruction" {
     expect it.mold_status() == "reported_destroyed"
     pending = it.wes.get("/reports/pending")
     expect pending.text_at("items.0.id") == report
-      and pending.text_at("items.0.mold_label") == "Rubber"
+      and pending.text_at("items.0.mold_label") == "Rubber A"
 
     confirmed = confirm_report(it.wes, report)
     expect confirmed.text_at("status") == "confirmed"
@@ -92,7 +92,7 @@ test "nothing is cast from a mold that's reported destroyed or retired" {
 
     // A flaw may only be found in finishing, and the edition's other molds still work.
     expect record_failure(it.sam, first).status() == 200
-    expect cast(it.sam, add_mold(it.sam, it.edition), 2).status() == 201
+    expect cast(it.sam, add_mold(it.sam, it.edition, "Spare"), 2).status() == 201
   })
 }
 

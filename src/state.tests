@@ -10,10 +10,10 @@ fn sample() -> State {
   state.add_person("wes", [:witness])
   state.add_person("dee", [:staff, :witness])
   for id in ["heron", "uncast"] { state.editions.put(id, edition_by("ann")) }
-  state.molds.put("rubber", mold_by("sam"))
+  state.molds.put("rubber", mold_by("sam", "Rubber"))
   state.pieces.put("first", piece_by("sam", :numbered(1)))
   state.pieces.put("cracked", piece_by("sam", :numbered(5)).failed("sam"))
-  for id in ["torn", "cut"] { state.molds.put(id, mold_by("sam")) }
+  for id in ["torn", "cut"] { state.molds.put(id, mold_by("sam", id)) }
   state.reports.put("open", report_by("dee", "torn", :pending))
   state.reports.put("closed", report_by("sam", "cut", :confirmed(stated("wes"))))
   state
@@ -29,8 +29,8 @@ fn edition_by(artist: Str) -> Edition {
 
 fn signed(by: Str) -> Signature { Signature { by, at: Moment.epoch() } }
 
-fn mold_by(by: Str) -> Mold {
-  Mold { edition: "heron", label: "Rubber", recorded: signed(by) }
+fn mold_by(by: Str, label: Name = "Spare") -> Mold {
+  Mold { edition: "heron", label, recorded: signed(by) }
 }
 
 fn piece_by(by: Str, mark: Mark) -> Piece {

@@ -15,7 +15,7 @@ data Register { edition: Text, mold: Text, piece: Text, report: Text, uncast: Te
 // titles, labels and numbers.
 fn add_register(artist: TestClient, staff: TestClient) -> Register {
   edition = add_edition(artist, 3)
-  (mold, torn) = (add_mold(staff, edition), add_mold(staff, edition))
+  (mold, torn) = (add_mold(staff, edition), add_mold(staff, edition, "Torn"))
   piece = added_id(cast(staff, mold, 1))
   _ = added_id(cast_proof(staff, mold))
   expect withdraw_report(staff, added_id(report_mold(staff, torn))).status() == 200
@@ -54,7 +54,7 @@ test "an artist can't tell that another has a register" {
     page_through(bo, bos.edition)
     _ = add_edition(bo, 1)
     _ = added_id(cast(sam, bos.mold, 2))
-    _ = added_id(report_mold(sam, add_mold(sam, bos.edition)))
+    _ = added_id(report_mold(sam, add_mold(sam, bos.edition, "Spare")))
     page_through(bo, bos.edition)
   })
 }
