@@ -1,5 +1,9 @@
-import server/scenarios
-import ./helpers { add_edition, add_mold, enroll, refusal, with_foundry }
+import tasks
+import server/scenarios { kill, start }
+import ./helpers {
+  add_edition, add_mold, added_id, cast, confirm_report, enroll, refusal, report_mold, try_add_mold,
+  with_foundry,
+}
 
 with scenarios
 
@@ -22,5 +26,43 @@ test "a mold needs an edition, and only staff record one" {
       expect refusal(client.post("/editions/{it.edition}/molds", `{"label":"Spare"}`))
         == "403 wrong_role"
     }
+  })
+}
+
+test "a label is recorded once in an edition, and another edition may use it" {
+  with_foundry(cap: 80, it => {
+    for label in ["Rubber A", "rubber a", "Rubber  A", "Rubber A\u{200b}"] {
+      expect refusal(try_add_mold(it.sam, it.edition, label)) == "409 label_taken"
+    }
+
+    expect try_add_mold(it.sam, it.edition, "Rubber B").status() == 201
+    expect it.ann.get("/editions/{it.edition}/molds").int_at("items.size") == 2
+    beas = add_edition(enroll("Bea", ["artist"]), 80)
+    expect try_add_mold(it.sam, beas, "Rubber A").status() == 201
+  })
+}
+
+test "a destroyed mold can't be recorded again, so its replacement needs a new label" {
+  with_foundry(cap: 80, it => {
+    report = added_id(report_mold(it.sam, it.mold))
+    expect refusal(try_add_mold(it.sam, it.edition, "Rubber A")) == "409 label_taken"
+
+    expect confirm_report(it.wes, report).status() == 200
+    kill()
+    start([])
+    expect refusal(try_add_mold(it.sam, it.edition, "Rubber A")) == "409 label_taken"
+    expect cast(it.sam, add_mold(it.sam, it.edition, "Rubber A2"), 1).status() == 201
+  })
+}
+
+test "when twenty requests record one label at once, only one gets it" {
+  with_foundry(cap: 80, it => {
+    replies = simulate(
+      only: [],
+      () => tasks.map_index(20, _ => try_add_mold(it.sam, it.edition, "Plaster")),
+    )
+    refused = replies.filter(reply => reply.status() != 201)
+    expect refused.size == 19 and refused.all(reply => refusal(reply) == "409 label_taken")
+    expect it.ann.get("/editions/{it.edition}/molds").int_at("items.size") == 2
   })
 }
