@@ -111,7 +111,7 @@ pub fn State.correct_cap(edit self, tx: Tx, id: Str, cap: Cap) -> Edition {
 // ## Molds
 
 pub fn State.add_mold(edit self, tx: Tx, id: Str, edition_id: Str, label: VisibleName) -> Mold {
-  claim succeeds == (old self).may_add_mold(tx.user_id, edition_id)
+  claim succeeds == (old self).may_add_mold(tx.user_id, edition_id, label)
   claim @molds.differs_only_at(old @molds, id)
   claim identical(self, State { ..old self, molds: @molds })
   claim if succeeds {

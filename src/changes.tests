@@ -1,5 +1,5 @@
-// Enrolls two names that are typed in generated ways. The second has to be refused exactly when a
-// reader would see the same words in both, apart from case.
+// Enters two names or two labels that are typed in generated ways. The second has to be refused
+// exactly when a reader would see the same words in both, apart from case.
 
 table Letter | lower: Str | upper: Str | decomposed: Str {
   e          | "e"        | "E"        | "e"
@@ -73,4 +73,25 @@ test "a name is enrolled once, however it's typed" (seen: Seen, one: Typing, oth
 
 test "names that read differently are both enrolled" (a: Seen, b: Seen, typings: [Typing; 2]) {
   expect can_enroll_both(typed(a, typings[0]), typed(b, typings[1])) == (a != b)
+}
+
+fn can_label_both(first: Str, second: Str) -> Bool {
+  var state = State {}
+  state.people.put("ann", Person { name: "Ann", roles: [:artist, :staff], token_hash: none })
+  tx = saved_state.fake_tx("ann", Moment.epoch())
+  _ = state.add_edition(tx, "heron", "Heron", 8)
+  expect state.add_mold(tx, "first", "heron", first).label == first
+  _ = state.add_mold(tx, "second", "heron", second) catch error.Error { status: 409, .. } {
+    return false
+  }
+
+  true
+}
+
+test "a label is recorded once, however it's typed" (seen: Seen, one: Typing, other: Typing) {
+  expect not can_label_both(typed(seen, one), typed(seen, other))
+}
+
+test "labels that read differently are both recorded" (a: Seen, b: Seen, typings: [Typing; 2]) {
+  expect can_label_both(typed(a, typings[0]), typed(b, typings[1])) == (a != b)
 }

@@ -16,13 +16,19 @@ type Job = artist | staff | witness
 type Small = Int where 1 <= it <= 3
 type Position = Int where 0 <= it <= 4
 
+table Label | typed: Str           | reads_as: Str {
+  rubber    | "Rubber A"           | "rubber a"
+  retyped   | " rubber  A\u{200b}" | "rubber a"
+  plaster   | "Plaster"            | "plaster"
+}
+
 // `anyone_fit` is the first who has the role for it, which keeps most steps from being refused.
 type Actor = anyone_fit | just(Who)
 
 type Step =
   | add_edition(Actor, Small)
   | set_cap(Actor, Position, Small)
-  | add_mold(Actor, Position)
+  | add_mold(Actor, Position, Label?)  // With none, its label is the step's own text.
   | cast(Actor, Position, Small)
   | proof(Actor, Position)
   | fail_at_once(Actor, Position, Small?)
@@ -92,6 +98,7 @@ data Model {
   replaced_tokens: List<TestClient> = [],
   editions: List<Edition> = [],
   molds: List<Mold> = [],
+  labels_read: List<(Text, Text)> = [],  // each mold's edition, and how its label reads
   pieces: List<Piece> = [],
   reports: List<Report> = [],
 }
@@ -181,12 +188,14 @@ fn Model.set_cap(edit self, by: Person, at: Int, cap: Int) {
   expect json.decode_strict<Edition>(reply.body) == @editions[at]
 }
 
-fn Model.add_mold(edit self, by: Person, at: Int, label: Str) {
+fn Model.add_mold(edit self, by: Person, at: Int, label: Str, reads_as: Str) {
   edition = @editions[at].id
   reply = by.send("/editions/{edition}/molds", "label", label)
-  if not by.is_done(reply, "staff", [], 201) { return }
+  is_taken = @labels_read.any(((id, words)) => id == edition and words == reads_as)
+  if not by.is_done(reply, "staff", [(is_taken, 409)], 201) { return }
 
   id = reply.text_at("id")
+  @labels_read.push((edition, reads_as))
   @molds.push(Mold { id, edition, label, status: "in_use", recorded: by.signed(reply) })
   expect json.decode_strict<Mold>(reply.body) == @molds.last()
 }
@@ -303,7 +312,9 @@ fn Model.take_step(edit self, step: Step, text: Str) {
   match step {
     :add_edition(by, cap) => @add_edition(@actor(by, "artist"), text, cap)
     :set_cap(by, at, cap) => @set_cap(@actor(by, "artist"), at % @editions.size, cap)
-    :add_mold(by, at) => @add_mold(@actor(by, "staff"), at % @editions.size, text)
+    :add_mold(by, at, some(label)) =>
+      @add_mold(@actor(by, "staff"), at % @editions.size, label.typed, label.reads_as)
+    :add_mold(by, at, none) => @add_mold(@actor(by, "staff"), at % @editions.size, text, text)
     :cast(by, at, number) => @add_piece(@actor(by, "staff"), at % @molds.size, number, false, text)
     :proof(by, at) => @add_piece(@actor(by, "staff"), at % @molds.size, none, false, text)
     :fail_at_once(by, at, number) =>
@@ -421,11 +432,11 @@ fn enrolled(name: Str, roles: [Str]) -> Person {
 const opening: List<Step> = [
   :add_edition(:just(:ann), 2),
   :add_edition(:just(:ann), 1),
-  :add_mold(:just(:sam), 0),
-  :add_mold(:just(:dee), 0),
-  :add_mold(:just(:sam), 1),
+  :add_mold(:just(:sam), 0, :rubber),
+  :add_mold(:just(:dee), 0, none),
+  :add_mold(:just(:sam), 1, :plaster),
   :add_edition(:just(:bo), 1),
-  :add_mold(:just(:sam), 2),
+  :add_mold(:just(:sam), 2, :retyped),
 ]
 
 fn expect_agreement(steps: [Step]) {
@@ -469,6 +480,8 @@ test "the server agrees with plain lists about a register that has every kind of
     :report(:just(:dee), 0),
     :confirm(:just(:dee), 1),
     :confirm(:just(:wes), 1),
+    :add_mold(:just(:sam), 0, :retyped),
+    :add_mold(:just(:sam), 0, :plaster),
     :report(:just(:sam), 2),
     :crash,
   ])

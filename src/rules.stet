@@ -56,6 +56,14 @@ pub State is saved_state.Stored {
       tx.keeps_rule("staff add a mold to an edition, and it's never rewritten", molds_by_staff)
     proved require kept_molds_by_staff
 
+    labels_unique = molds.all_changes(before.molds, (_, was, now) => match (was, now) {
+      (none, some(mold)) => after.molds_labeled(mold.edition, mold.label) == 1
+      else => true
+    })
+
+    kept_labels_unique = tx.keeps_rule("no label is recorded twice in an edition", labels_unique)
+    proved require kept_labels_unique
+
     // ## Pieces
     pieces_by_staff = pieces.all_changes(before.pieces, (_, was, now) => match (was, now) {
       (none, some(piece)) => before.is_signed_as(:staff, piece.recorded, tx)
@@ -169,6 +177,7 @@ pub State is saved_state.Stored {
       }
 
       proved require retired_molds_stay_unused(before, after)
+      proved require new_molds_have_their_own_labels(before, after)
     }
   }
 

@@ -56,10 +56,22 @@ fn State.edition_count(self, artist_id: Str) -> Int {
   @editions.count_by(it => it.artist, artist_id)
 }
 
-pub data MoldIndexes { edition: store.Index<Text> }
+pub data MoldIndexes { edition: store.Index<Text>, label: store.Index<(Text, Text)> }
 
 pub MoldIndexes is store.Indexes<Text, Mold> {
-  fn add_keys(edit self, _id: Text, mold: Mold) { @edition.add(mold.edition) }
+  fn add_keys(edit self, _id: Text, mold: Mold) {
+    @edition.add(mold.edition)
+
+    // A rule keeps new labels apart. This isn't unique, since saved molds may share one.
+    @label.add((mold.edition, visible.name_key(mold.label)))
+  }
+}
+
+// How many of an edition's molds have this label, whatever their status.
+fn State.molds_labeled(self, edition_id: Str, label: Str) -> Int {
+  claim (result > 0) == @is_label_taken(edition_id, label)
+
+  @molds.count_by(it => it.label, (edition_id, visible.name_key(label)))
 }
 
 pub data PieceIndexes {

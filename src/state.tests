@@ -142,6 +142,17 @@ test "staff add a mold to an edition, and it's never rewritten" {
   expect broken_rule("sam", state => state.molds.remove("rubber")) == rule
 }
 
+test "no label is recorded twice in an edition" {
+  rule = "no label is recorded twice in an edition"
+  again = mold_by("sam", each("Rubber", " RUBBER\u{200b}", "torn", "cut"))
+  elsewhere = Mold { ..again, edition: "uncast" }
+  expect broken_rule("sam", state => state.molds.put("new", elsewhere)) == "none"
+  expect broken_rule("sam", state => state.molds.put("new", again)) == rule
+  expect broken_rule("sam", state => {
+    for label in ["wax", "Wax"] { state.molds.put(label, mold_by("sam", label)) }
+  }) == rule
+}
+
 test "staff record a piece, in the edition of its mold" {
   rule = "staff record a piece, in the edition of its mold"
   proof = piece_by("sam", :proof)

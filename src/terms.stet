@@ -66,8 +66,18 @@ spec fn State.may_correct_cap(self, person_id: Str, edition_id: Str) -> Bool {
   @works_as(person_id, :artist) and edition.artist == person_id and is_uncast
 }
 
-spec fn State.may_add_mold(self, person_id: Str, edition_id: Str) -> Bool {
-  @works_as(person_id, :staff) and @editions.row(edition_id) is not none
+spec fn State.is_label_taken(self, edition_id: Str, label: Str) -> Bool {
+  any id: Text {
+    @molds.row(id) is some(mold)
+      and mold.edition == edition_id
+      and visible.name_key(mold.label) == visible.name_key(label)
+  }
+}
+
+spec fn State.may_add_mold(self, person_id: Str, edition_id: Str, label: Str) -> Bool {
+  @works_as(person_id, :staff)
+    and @editions.row(edition_id) is not none
+    and not @is_label_taken(edition_id, label)
 }
 
 spec fn State.may_record(self, person_id: Str, casting: Casting) -> Bool {
@@ -162,6 +172,18 @@ spec fn retired_molds_stay_unused(before: State, after: State) -> Bool {
     if before.reports.row(report_id) is some(report) and report.outcome is :confirmed(_) {
       if after.pieces.row(piece_id)?.mold == report.mold {
         before.pieces.row(piece_id)?.mold == report.mold
+      }
+    }
+  }
+}
+
+// So a retired mold can't come back as a new one, even in a register whose saved molds share
+// labels.
+spec fn new_molds_have_their_own_labels(before: State, after: State) -> Bool {
+  every one: Text, other: Text {
+    if before.molds.row(one) is none and after.molds.row(one) is some(a) {
+      if after.molds.row(other) is some(b) and a.edition == b.edition {
+        one == other or visible.name_key(a.label) != visible.name_key(b.label)
       }
     }
   }
