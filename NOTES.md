@@ -1,7 +1,7 @@
 # Notes
 
 ## Open questions for the owner
-- **May two molds of an edition have the same label?** Assumed so, since the spec doesn't say what identifies a mold. But if "Rubber A" is recorded twice, by mistake or after it's retired, staff can go on casting from the second entry. Unique labels would stop that, and a replacement mold would then need a new one.
+None.
 
 ## Rules that must always hold
 1. No number is issued twice in an edition, even if the cast that bore it was destroyed.
@@ -14,6 +14,7 @@
 8. Nobody is enrolled under a name that's in use, so that one person doesn't become two by accident. Case, the kind and number of spaces, and characters that can't be seen make no difference to a name. Letters that only look alike, such as a Latin and a Cyrillic a, do.
 9. Once anything is cast, an edition's cap never rises, and is never below its total.
 10. Every cap that an edition has had since its first cast stays in the register.
+11. No mold is recorded under a label that its edition already has, whatever the status of the mold that has it. Labels are compared as names are, and shown as typed.
 
 ## Other rules
 - There's one foundry. All staff work on every edition, and any witness may confirm any report but their own.
@@ -25,7 +26,7 @@
   - A cap below the `total` gets 409 `cap_below_total`. Destroyed failures don't count, and the numbers that were issued don't matter.
   - After 10 lowerings, another gets 409 `too_many_lowerings`.
   - Any other gets 200, is listed in `cap_lowerings`, and binds at once, even if every mold is retired.
-- A new mold may follow a retired one. The cap and the numbers belong to the edition, whichever mold is used.
+- A new mold may follow a retired one, under a new label. The cap and the numbers belong to the edition, whichever mold is used.
 - Staff give each cast's number, in any order, and it may be higher than the cap. Proofs aren't numbered.
 - A failure needs no witness. So one of the staff can record any piece as destroyed, and cast another in its place. The register shows who did.
 - A failure that's destroyed at once can be recorded even when the edition is full. It uses up any number that it bore, and stops the cap from rising as any cast does.

@@ -120,6 +120,9 @@ pub fn State.add_mold(edit self, tx: Tx, id: Str, edition_id: Str, label: Visibl
 
   @require_role(tx.user_id, :staff)
   if not @editions.has(edition_id) { fail error.not_found() }
+  if @molds_labeled(edition_id, label) > 0 {
+    fail error.conflict("The edition already has a mold with that label.", code: "label_taken")
+  }
 
   mold = Mold { edition: edition_id, label, recorded: sign(tx) }
   @molds.insert(id, mold)
