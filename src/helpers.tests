@@ -5,8 +5,10 @@ import ./main
 
 const registrar_token = "the-registrars-long-token"
 
-pub fn with_server(scene: fn()) {
-  scenarios.run(main.main, settings: ["REGISTRAR_TOKEN={registrar_token}"], scene)
+pub fn with_server(scene: fn()) { with_saved_data([], scene) }
+
+pub fn with_saved_data(files: [(Str, [u8])], scene: fn()) {
+  scenarios.run(main.main, settings: ["REGISTRAR_TOKEN={registrar_token}"], files: files, scene)
 }
 
 pub fn registrar() -> TestClient {
