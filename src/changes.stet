@@ -88,7 +88,7 @@ pub fn State.add_edition(edit self, tx: Tx, id: Str, title: VisibleName, cap: Ca
 }
 
 pub fn State.correct_cap(edit self, tx: Tx, id: Str, cap: Cap) -> Edition {
-  claim succeeds == (old self).may_correct_cap(tx.user_id, id)
+  claim succeeds == (old self).may_correct_cap(tx.user_id, id, cap)
   claim @editions.differs_only_at(old @editions, id)
   claim identical(self, State { ..old self, editions: @editions })
   claim if succeeds { @editions.row(id) == result and result.cap == cap }
@@ -100,7 +100,17 @@ pub fn State.correct_cap(edit self, tx: Tx, id: Str, cap: Cap) -> Edition {
   }
 
   if @has_pieces(id) {
-    fail error.conflict("The cap is fixed, since casting has begun.", code: "cap_fixed")
+    if cap == edition.cap { return edition }
+    if cap > edition.cap {
+      fail error.conflict("The cap can't be raised, since casting has begun.", code: "cap_fixed")
+    }
+
+    total = @total(id)
+    if cap < total {
+      fail error.conflict("The edition already has a total of {total}.", code: "cap_below_total")
+    }
+
+    edition.cap_lowerings.push(Lowering { from: edition.cap, to: cap, recorded: sign(tx) })
   }
 
   edition.cap = cap

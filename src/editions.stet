@@ -6,7 +6,7 @@ import server/verbs { Verbs }
 import ./paging { Listing, Wanted, listing }
 import ./rows { Cap, Edition, VisibleName }
 import ./state { database, max_editions_per_artist, State }
-import ./views { Named, named }
+import ./views { Named, SignatureView, named, signature_view }
 
 pub fn add_routes(edit router: http.Router<Text>) {
   router.read("GET /editions", list)
@@ -15,12 +15,15 @@ pub fn add_routes(edit router: http.Router<Text>) {
   router.write("PUT /editions/:id/cap", correct_cap)
 }
 
+data LoweringView is Json { from: Int, to: Int, recorded: SignatureView }
+
 data EditionView is Json {
   id: Text,
   title: Text,
   artist: Named,
   entered_at: Moment,
   cap: Int,
+  cap_lowerings: List<LoweringView>,
   total: Int,
   remaining: Int,
 }
@@ -33,6 +36,11 @@ fn view(state: State, id: Str, edition: Edition) -> EditionView {
     artist: named(state, edition.artist),
     entered_at: edition.entered_at,
     cap: edition.cap,
+    cap_lowerings: edition.cap_lowerings.map(lowering => LoweringView {
+      from: lowering.from,
+      to: lowering.to,
+      recorded: signature_view(state, lowering.recorded),
+    }),
     total,
     remaining: edition.cap - total,
   }

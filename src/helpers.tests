@@ -35,6 +35,10 @@ pub fn add_edition(artist: TestClient, cap: Int) -> Text {
   added_id(artist.post("/editions", json.object().put("title", "Heron").put("cap", cap).finish()))
 }
 
+pub fn set_cap(artist: TestClient, edition: Str, cap: Int) -> Reply {
+  artist.put("/editions/{edition}/cap", json.object().put("cap", cap).finish())
+}
+
 pub fn try_add_mold(staff: TestClient, edition: Str, label: Str) -> Reply {
   staff.post("/editions/{edition}/molds", json.object().put("label", label).finish())
 }

@@ -49,12 +49,15 @@ data Named is Json { id: Text, name: Text }
 data Signed is Json { by: Named, at: Moment }
 data Said is Json { text: Text, by: Named, at: Moment }
 
+data Lowering is Json { from: Int, to: Int, recorded: Signed }
+
 data Edition is Json {
   id: Text,
   title: Text,
   artist: Named,
   entered_at: Moment,
   cap: Int,
+  cap_lowerings: List<Lowering> = [],
   total: Int = 0,
   remaining: Int,
 }
@@ -177,14 +180,22 @@ fn Model.set_cap(edit self, by: Person, at: Int, cap: Int) {
   edition = copy @editions[at]
   reply = by.client.put("/editions/{edition.id}/cap", json.object().put("cap", cap).finish())
   is_anothers = edition.artist != by.named
+  is_cast = @pieces.any(piece => piece.edition == edition.id)
   refusals = [
     (is_anothers, if by.roles.has("staff") { 403 } else { 404 }),
-    (@pieces.any(piece => piece.edition == edition.id), 409),
+    (is_cast and cap > edition.cap, 409),
+    (cap < edition.total, 409),
   ]
 
   if not by.is_done(reply, "artist", refusals, 200) { return }
 
-  @editions[at] = Edition { ..edition, cap, remaining: cap }
+  @editions[at] = Edition { ..edition, cap, remaining: cap - edition.total }
+  if is_cast and cap < edition.cap {
+    when = time_at(reply, "cap_lowerings.{edition.cap_lowerings.size}.recorded.at")
+    recorded = Signed { by: by.named, at: when }
+    @editions[at].cap_lowerings.push(Lowering { from: edition.cap, to: cap, recorded })
+  }
+
   expect json.decode_strict<Edition>(reply.body) == @editions[at]
 }
 
@@ -475,6 +486,12 @@ test "the server agrees with plain lists about a register that has every kind of
     :fail_at_once(:just(:dee), 2, none),
     :fail_later(:just(:dee), 0),
     :cast(:just(:sam), 1, 3),
+    :set_cap(:just(:ann), 0, 1),
+    :set_cap(:just(:ann), 0, 2),
+    :set_cap(:just(:ann), 0, 2),
+    :set_cap(:just(:ann), 0, 3),
+    :fail_later(:just(:sam), 1),
+    :set_cap(:just(:ann), 0, 1),
     :report(:just(:sam), 0),
     :withdraw(:just(:dee), 0),
     :report(:just(:dee), 0),

@@ -23,7 +23,16 @@ pub data Person { name: Name, roles: List<Role>, token_hash: Text? }
 
 pub type Cap = Int where 1 <= it <= 1_000_000_000
 
-pub data Edition { title: Name, artist: Text, entered_at: Moment, cap: Cap }
+pub data Edition {
+  title: Name,
+  artist: Text,
+  entered_at: Moment,
+  cap: Cap,
+  cap_lowerings: List<Lowering> = [],  // oldest first
+}
+
+// A change to a cap that was made once something had been cast.
+pub data Lowering { from: Cap, to: Cap, recorded: Signature }
 
 // Who made an entry, and when.
 pub data Signature { by: Text, at: Moment }

@@ -33,16 +33,40 @@ pub State is saved_state.Stored {
     kept_by_artist = tx.keeps_rule("only its artist enters an edition", by_artist)
     proved require kept_by_artist
 
-    editions_stay = editions.all_changes(before.editions, (id, was, now) => match (was, now) {
+    editions_stay = editions.all_changes(before.editions, (_, was, now) => match (was, now) {
       (none, _) => true
       (some(_), none) => false
-      (some(earlier), some(edition)) =>
-        edition == Edition { ..earlier, cap: edition.cap } and not after.has_pieces(id)
+      (some(earlier), some(edition)) => edition
+        == Edition { ..earlier, cap: edition.cap, cap_lowerings: edition.cap_lowerings }
     })
 
-    kept_editions_stay =
-      tx.keeps_rule("only an edition's cap changes, and only before casting", editions_stay)
+    kept_editions_stay = tx.keeps_rule("only an edition's cap changes", editions_stay)
     proved require kept_editions_stay
+
+    caps_only_fall = editions.all_changes(before.editions, (id, was, now) => match (was, now) {
+      (some(earlier), some(edition)) if after.has_pieces(id) =>
+        after.total(id) <= edition.cap <= earlier.cap
+      else => true
+    })
+
+    kept_caps_only_fall =
+      tx.keeps_rule("after casting, a cap never rises or goes below its total", caps_only_fall)
+    proved require kept_caps_only_fall
+
+    lowerings_listed = editions.all_changes(before.editions, (id, was, now) => match (was, now) {
+      (_, none) => true
+      (none, some(edition)) => edition.cap_lowerings.is_empty()
+      (some(earlier), some(edition)) if after.has_pieces(id) and edition.cap != earlier.cap => {
+        recorded = Signature { by: tx.user_id, at: tx.now }
+        lowering = Lowering { from: earlier.cap, to: edition.cap, recorded }
+        edition.cap_lowerings == earlier.cap_lowerings + [lowering]
+      }
+      (some(earlier), some(edition)) => edition.cap_lowerings == earlier.cap_lowerings
+    })
+
+    kept_lowerings_listed =
+      tx.keeps_rule("an edition lists just the changes to its cap since casting", lowerings_listed)
+    proved require kept_lowerings_listed
 
     // ## Molds
     molds_by_staff = molds.all_changes(before.molds, (_, was, now) => {

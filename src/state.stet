@@ -9,8 +9,8 @@ import server/store
 import server/verbs
 import ./paging { Wanted }
 import ./rows {
-  Cap, Casting, Edition, Mark, Mold, MoldStatus, Person, Piece, Report, ReportStatus, Role,
-  Signature, Statement, VisibleName, VisibleWords,
+  Cap, Casting, Edition, Lowering, Mark, Mold, MoldStatus, Person, Piece, Report, ReportStatus,
+  Role, Signature, Statement, VisibleName, VisibleWords,
 }
 import ./visible
 

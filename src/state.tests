@@ -10,7 +10,13 @@ fn sample() -> State {
   state.add_person("wes", [:witness])
   state.add_person("dee", [:staff, :witness])
   for id in ["heron", "uncast"] { state.editions.put(id, edition_by("ann")) }
+  state.editions.put("egret", lowered_edition())
   state.molds.put("rubber", mold_by("sam", "Rubber"))
+  state.molds.put("plaster", Mold { ..mold_by("sam", "Plaster"), edition: "egret" })
+  for id in ["one proof", "another"] {
+    state.pieces.put(id, Piece { ..piece_by("sam", :proof), edition: "egret", mold: "plaster" })
+  }
+
   state.pieces.put("first", piece_by("sam", :numbered(1)))
   state.pieces.put("cracked", piece_by("sam", :numbered(5)).failed("sam"))
   for id in ["torn", "cut"] { state.molds.put(id, mold_by("sam", id)) }
@@ -26,6 +32,15 @@ fn State.add_person(edit self, name: Name, roles: [Role]) {
 fn edition_by(artist: Str) -> Edition {
   Edition { title: "Heron", artist, entered_at: Moment.epoch(), cap: 2 }
 }
+
+// Changes the cap, and lists that as Ann's doing.
+fn Edition.moved_to(self, cap: Cap) -> Edition {
+  lowering = Lowering { from: @cap, to: cap, recorded: signed("ann") }
+  Edition { ..self, cap, cap_lowerings: @cap_lowerings + [lowering] }
+}
+
+// The sample has this as "egret", with two proofs.
+fn lowered_edition() -> Edition { Edition { ..edition_by("ann"), cap: 8 }.moved_to(4) }
 
 fn signed(by: Str) -> Signature { Signature { by, at: Moment.epoch() } }
 
@@ -103,22 +118,57 @@ test "only its artist enters an edition" {
     == "only its artist enters an edition"
 }
 
-test "only an edition's cap changes, and only before casting" {
-  rule = "only an edition's cap changes, and only before casting"
+test "only an edition's cap changes" {
   raised = Edition { ..edition_by("ann"), cap: 3 }
   expect broken_rule("ann", state => state.editions.put("uncast", raised)) == "none"
-  expect broken_rule("ann", state => state.editions.put("heron", raised)) == rule
   expect broken_rule("bo", state => state.editions.put(each("heron", "uncast"), edition_by("bo")))
-    == rule
+    == "only an edition's cap changes"
 }
 
 test "an edition is never removed, retitled or redated, even before casting" {
-  rule = "only an edition's cap changes, and only before casting"
+  rule = "only an edition's cap changes"
   retitled = Edition { ..edition_by("ann"), title: "Egret" }
   redated = Edition { ..edition_by("ann"), entered_at: Moment.epoch() - 1h }
   expect broken_rule("ann", state => state.editions.put("uncast", each(retitled, redated))) == rule
   expect broken_rule("ann", state => state.editions.remove("uncast"))
     == "only its artist enters an edition"
+}
+
+test "after casting, a cap never rises or goes below its total" {
+  rule = "after casting, a cap never rises or goes below its total"
+  (egret, raised) = (lowered_edition(), Edition { ..edition_by("ann"), cap: 3 })
+  expect broken_rule("ann", state => state.editions.put("egret", egret.moved_to(2))) == "none"
+  expect broken_rule("ann", state => state.editions.put("egret", egret.moved_to(each(1, 5, 8))))
+    == rule
+  expect broken_rule("ann", state => state.editions.put("heron", raised)) == rule
+}
+
+test "an edition lists just the changes to its cap since casting" {
+  (egret, lowered) = (lowered_edition(), lowered_edition().moved_to(3))
+  (first, second) = (lowered.cap_lowerings[0], lowered.cap_lowerings[1])
+  backdated = Signature { by: "ann", at: Moment.epoch() - 1h }
+  (id, wrong) = each(
+    ("egret", Edition { ..egret, cap: 3 }),
+    ("egret", Edition { ..egret, cap_lowerings: [] }),
+    ("egret", egret.moved_to(4)),
+    ("egret", Edition { ..lowered, cap: 2 }),
+    ("egret", Edition { ..lowered, cap_lowerings: [second] }),
+    ("egret", Edition { ..lowered, cap_lowerings: [second, first] }),
+    ("egret", Edition { ..lowered, cap_lowerings: [first, Lowering { ..second, from: 8 }] }),
+    (
+      "egret",
+      Edition { ..lowered, cap_lowerings: [first, Lowering { ..second, recorded: signed("bo") }] },
+    ),
+    (
+      "egret",
+      Edition { ..lowered, cap_lowerings: [first, Lowering { ..second, recorded: backdated }] },
+    ),
+    ("uncast", edition_by("ann").moved_to(1)),
+    ("new", egret),
+  )
+
+  expect broken_rule("ann", state => state.editions.put(id, wrong))
+    == "an edition lists just the changes to its cap since casting"
 }
 
 test "an artist has at most 10,000 editions" {

@@ -60,10 +60,13 @@ spec fn State.may_add_edition(self, person_id: Str) -> Bool {
   @works_as(person_id, :artist) and @editions_of(person_id).size() < 10_000
 }
 
-spec fn State.may_correct_cap(self, person_id: Str, edition_id: Str) -> Bool {
+spec fn State.may_correct_cap(self, person_id: Str, edition_id: Str, cap: Int) -> Bool {
   edition = @editions.row(edition_id) else return false
   is_uncast = every id: Text { @pieces.row(id)?.edition != edition_id }
-  @works_as(person_id, :artist) and edition.artist == person_id and is_uncast
+  may_lower = @surviving(edition_id).size() <= cap < edition.cap
+  @works_as(person_id, :artist)
+    and edition.artist == person_id
+    and (is_uncast or cap == edition.cap or may_lower)
 }
 
 spec fn State.is_label_taken(self, edition_id: Str, label: Str) -> Bool {

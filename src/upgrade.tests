@@ -27,6 +27,7 @@ test "molds that were saved with one label stay separate, and that label is take
   with_saved_data(files, () => {
     sam = sign_in(1)
     edition = sam.get("/editions").text_at("items.0.id")
+    expect sam.get("/editions/{edition}").json_at("cap_lowerings") == "[]"
     molds = sam.get("/editions/{edition}/molds")
     expect molds.int_at("items.size") == 2
     for at in 0..2 { expect molds.text_at("items.{at}.label") == "Rubber A" }

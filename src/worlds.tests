@@ -1,10 +1,10 @@
 // Each of these plays a scene with and without something in Ann's register, and fails if another
 // artist is sent one byte that differs, from any route. That covers counts, cursors and refusals.
-import server/scenarios { Reply, TestClient, anonymous }
+import server/scenarios { TestClient, anonymous }
 import server/two_worlds
 import ./helpers {
   add_edition, add_mold, added_id, cast, cast_proof, confirm_report, enroll, record_failure,
-  report_mold, with_server, withdraw_report,
+  report_mold, set_cap, with_server, withdraw_report,
 }
 
 with scenarios
@@ -21,10 +21,6 @@ fn add_register(artist: TestClient, staff: TestClient) -> Register {
   expect withdraw_report(staff, added_id(report_mold(staff, torn))).status() == 200
   report = added_id(report_mold(staff, torn))
   Register { edition, mold, piece, report, uncast: add_edition(artist, 3) }
-}
-
-fn set_cap(artist: TestClient, edition: Str) -> Reply {
-  artist.put("/editions/{edition}/cap", `{"cap":1}`)
 }
 
 // Asks for each of an artist's lists a row at a time, and follows its cursor.
@@ -48,7 +44,7 @@ test "an artist can't tell that another has a register" {
       () => ann.get("/editions/{add_register(ann, sam).edition}"),
     )
 
-    expect set_cap(bo, hidden.text_at("id")).status() == 404
+    expect set_cap(bo, hidden.text_at("id"), 1).status() == 404
 
     // Bo's lists now end before Ann's rows, and then they go on after them.
     page_through(bo, bos.edition)
@@ -76,14 +72,16 @@ test "an artist can't tell what happens in another's register, even knowing its 
         report_mold(sam, anns.mold)
       }
       :edited_rows => {
-        expect set_cap(ann, anns.uncast).status() == 200
+        expect set_cap(ann, anns.uncast, 1).status() == 200
+        expect set_cap(ann, anns.edition, 2).status() == 200
         expect record_failure(sam, anns.piece).status() == 200
         confirm_report(wes, anns.report)
       }
     })
 
     page_through(bo, bos.edition)
-    expect set_cap(bo, anns.uncast).status() == 404
-    expect set_cap(bo, bos.uncast).status() == 200
+    for edition in [anns.uncast, anns.edition] { expect set_cap(bo, edition, 1).status() == 404 }
+    expect set_cap(bo, bos.uncast, 1).status() == 200
+    expect set_cap(bo, bos.edition, 2).status() == 200
   })
 }
