@@ -87,6 +87,8 @@ pub fn State.add_edition(edit self, tx: Tx, id: Str, title: VisibleName, cap: Ca
   edition
 }
 
+const max_lowerings = 10
+
 pub fn State.correct_cap(edit self, tx: Tx, id: Str, cap: Cap) -> Edition {
   claim succeeds == (old self).may_correct_cap(tx.user_id, id, cap)
   claim @editions.differs_only_at(old @editions, id)
@@ -108,6 +110,13 @@ pub fn State.correct_cap(edit self, tx: Tx, id: Str, cap: Cap) -> Edition {
     total = @total(id)
     if cap < total {
       fail error.conflict("The edition already has a total of {total}.", code: "cap_below_total")
+    }
+
+    if edition.cap_lowerings.size >= max_lowerings {
+      fail error.conflict(
+        "The cap has been lowered {max_lowerings} times.",
+        code: "too_many_lowerings",
+      )
     }
 
     edition.cap_lowerings.push(Lowering { from: edition.cap, to: cap, recorded: sign(tx) })

@@ -1,7 +1,9 @@
 // Tries each limit in NOTES.md and README.md at its edge, on every route that has it.
 import json
 import server/scenarios { Reply, TestClient }
-import ./helpers { add_edition, add_mold, added_id, cast, registrar, report_mold, with_foundry }
+import ./helpers {
+  add_edition, add_mold, added_id, cast, refusal, registrar, report_mold, set_cap, with_foundry,
+}
 
 with scenarios
 
@@ -53,6 +55,26 @@ test "caps and numbers run from 1 to 1,000,000,000" {
     expect it.ann.put(cap, `{"cap":1000000000}`).int_at("cap") == 1_000_000_000
     mold = add_mold(it.sam, add_edition(it.ann, 1_000_000_000))
     expect cast(it.sam, mold, 1_000_000_000).int_at("number") == 1_000_000_000
+  })
+}
+
+test "a cap can be lowered 10 times after casting, and any number of times before" {
+  with_foundry(cap: 99, it => {
+    for cap in reverse 80..99 { expect set_cap(it.ann, it.edition, cap).status() == 200 }
+    for number in [1, 2] { _ = added_id(cast(it.sam, it.mold, number)) }
+    for cap in reverse 70..80 { expect set_cap(it.ann, it.edition, cap).status() == 200 }
+
+    expect refusal(set_cap(it.ann, it.edition, 69)) == "409 too_many_lowerings"
+    expect set_cap(it.ann, it.edition, 70).status() == 200
+    expect refusal(set_cap(it.ann, it.edition, 71)) == "409 cap_fixed"
+    expect refusal(set_cap(it.ann, it.edition, 1)) == "409 cap_below_total"
+
+    edition = it.ann.get("/editions/{it.edition}")
+    expect edition.int_at("cap") == 70 and edition.int_at("cap_lowerings.size") == 10
+    for at in 0..10 {
+      expect edition.int_at("cap_lowerings.{at}.from") == 80 - at
+      expect edition.int_at("cap_lowerings.{at}.to") == 79 - at
+    }
   })
 }
 

@@ -185,6 +185,7 @@ fn Model.set_cap(edit self, by: Person, at: Int, cap: Int) {
     (is_anothers, if by.roles.has("staff") { 403 } else { 404 }),
     (is_cast and cap > edition.cap, 409),
     (cap < edition.total, 409),
+    (cap < edition.cap and edition.cap_lowerings.size == 10, 409),
   ]
 
   if not by.is_done(reply, "artist", refusals, 200) { return }

@@ -63,7 +63,7 @@ spec fn State.may_add_edition(self, person_id: Str) -> Bool {
 spec fn State.may_correct_cap(self, person_id: Str, edition_id: Str, cap: Int) -> Bool {
   edition = @editions.row(edition_id) else return false
   is_uncast = every id: Text { @pieces.row(id)?.edition != edition_id }
-  may_lower = @surviving(edition_id).size() <= cap < edition.cap
+  may_lower = @surviving(edition_id).size() <= cap < edition.cap and edition.cap_lowerings.size < 10
   @works_as(person_id, :artist)
     and edition.artist == person_id
     and (is_uncast or cap == edition.cap or may_lower)
