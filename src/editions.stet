@@ -72,10 +72,17 @@ data NewCap is Json { cap: Cap }
 // bounds those, and still lets an artist correct every cap that they have.
 const corrections = rate.Rate { name: "cap corrections", n: max_editions_per_artist, per: 24h }
 
+// Lowerings repeat the artist's name, and can make a response five times as large as any other of
+// theirs. Past this many bytes it isn't stored, though its key is, so a repeat still isn't done.
+const max_stored_with_lowerings = 2_000
+
 fn correct_cap(caller: SignedIn<Text>, request: Request, id: Str, new: NewCap) -> Response {
   rate.enforce(corrections, caller.id)
   database.write(request, caller, (state, tx) => {
     edition = state.correct_cap(tx, id, new.cap)
-    http.json_of(200, view(state, id, edition))
+    response = http.json_of(200, view(state, id, edition))
+    is_large = response.bytes() is some(body) and body.size > max_stored_with_lowerings
+    if is_large and not edition.cap_lowerings.is_empty() { tx.mark_response_secret() }
+    response
   })
 }

@@ -1,3 +1,4 @@
+import json
 import tasks
 import server/scenarios { kill, start }
 import ./helpers {
@@ -196,5 +197,30 @@ test "lowerings that race each other are listed in the order that they took effe
     }
 
     expect cap == 8 and edition.int_at("cap") == 8
+  })
+}
+
+test "a lowering that's retried gets its first response, even after another cast" {
+  with_foundry(cap: 80, it => {
+    _ = added_id(cast(it.sam, it.mold, 1))
+    for cap in reverse 71..80 { expect set_cap(it.ann, it.edition, cap).status() == 200 }
+    retrying = it.ann.with_header("idempotency-key", "tenth")
+    first = set_cap(retrying, it.edition, 70)
+    _ = added_id(cast(it.sam, it.mold, 2))
+    expect first.status() == 200 and set_cap(retrying, it.edition, 70).body == first.body
+  })
+}
+
+test "a response that lowerings have made too large isn't stored, but its retry records nothing" {
+  with_foundry(cap: 1, it => {
+    artist = enroll("🗿".repeat(200), ["artist"])
+    new_edition = json.object().put("title", "🗿".repeat(200)).put("cap", 90).finish()
+    edition = added_id(artist.post("/editions", new_edition))
+    _ = added_id(cast(it.sam, add_mold(it.sam, edition), 1))
+
+    retrying = artist.with_header("idempotency-key", "first")
+    lowered = set_cap(retrying, edition, 8)
+    expect refusal(set_cap(retrying, edition, 8)) == "409 already_done"
+    expect artist.get("/editions/{edition}").body == lowered.body
   })
 }

@@ -7,6 +7,7 @@ import web
 import ./common { Added, enroll, start }
 
 const senders = 32
+const longest_name = "🗿".repeat(200)
 
 // Sends a write over and over until it's refused. If it's `keyed`, each has a new idempotency key,
 // and so the server stores its response too. Returns how many were done.
@@ -26,20 +27,42 @@ fn flood(artist: web.Client, method: Str, path: Url, body: Str, keyed: Bool) -> 
   counts.sum()
 }
 
-fn main() {
-  var server = start([exec.EnvVar { name: "STET_MEMORY", value: "96M" }])
-  (artist, staff) = (enroll("Bo", "artist"), enroll("Sam", "staff"))
-  new_edition = json.object().put("title", "🗿".repeat(200)).put("cap", 8).finish()
+fn cast(staff: web.Client, mold: Str, number: Int) -> u16? {
+  body = json.object().put("number", number).finish()
+  request = web.Request { method: "POST", body: :bytes("application/json", body) }
+  staff.send("/molds/{mold}/casts", request).status()
+}
+
+// Each lowering repeats the artist's name in the edition's responses.
+fn flood_server(folder: Setting, artist_name: Str, lowerings: Int) {
+  var server = start([
+    exec.EnvVar { name: "STET_MEMORY", value: "96M" },
+    exec.EnvVar { name: "DATA", value: folder },
+  ])
+
+  (artist, staff) = (enroll(artist_name, "artist"), enroll("Sam", "staff"))
+  new_edition = json.object().put("title", longest_name).put("cap", 8 + lowerings).finish()
   edition = artist.post_json<Added>("/editions", new_edition).id
   mold = staff.post_json<Added>("/editions/{edition}/molds", `{"label":"Rubber"}`).id
 
-  corrected = flood(artist, "PUT", "/editions/{edition}/cap", `{"cap":8}`, keyed: true)
+  if lowerings > 0 and cast(staff, mold, 2) != 201 { panic("casting didn't begin") }
+  for cap in reverse 8..8 + lowerings {
+    body = json.object().put("cap", cap).finish()
+    request = web.Request { method: "PUT", body: :bytes("application/json", body) }
+    _ = artist.request("/editions/{edition}/cap", request)
+  }
+
+  corrected = lowerings + flood(artist, "PUT", "/editions/{edition}/cap", `{"cap":8}`, keyed: true)
   entered = flood(artist, "POST", "/editions", new_edition, keyed: true)
     + flood(artist, "POST", "/editions", new_edition, keyed: false)
 
-  cast = web.Request { method: "POST", body: :bytes("application/json", `{"number":1}`) }
-  if staff.send("/molds/{mold}/casts", cast).status() != 201 { panic("the cast was kept out") }
+  if cast(staff, mold, 1) != 201 { panic("the cast was kept out") }
   if corrected != 10_000 or entered != 9_999 { panic("the artist didn't stop at their limits") }
 
   _ = exec.stop(server, :kill, 0s)
+}
+
+fn main() {
+  flood_server("uncast", "Bo", lowerings: 0)
+  flood_server("lowered", longest_name, lowerings: 10)
 }
