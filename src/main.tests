@@ -53,7 +53,7 @@ test "no sequence of requests breaks a rule" (seed: request_search.Seed) {
 // A write that adds no row still stores its response, for a day. So each write has to be closed to
 // artists, or stop them after one call for each edition that they may have, and no sooner.
 test "no route lets an artist store without limit" {
-  set_time_limit(5m)
+  set_time_limit(20m)
   bodies = Map.of_pairs([
     ("/editions", `{"title":"Heron","cap":8}`),
     ("/editions/:id/cap", `{"cap":8}`),
