@@ -202,6 +202,8 @@ pub State is saved_state.Stored {
 
       proved require retired_molds_stay_unused(before, after)
       proved require new_molds_have_their_own_labels(before, after)
+      proved require caps_over_pieces_never_rise(before, after)
+      proved require caps_over_pieces_stay_shown(before, after)
     }
   }
 

@@ -160,6 +160,9 @@ spec fn State.is_enrolled(self, person_id: Str) -> Bool { @people.row(person_id)
 spec fn State.entries_name_enrolled_people(self) -> Bool {
   every id: Text {
     (if @editions.row(id) is some(edition) { @is_enrolled(edition.artist) })
+      and (if @editions.row(id) is some(edition) {
+        every lowering in edition.cap_lowerings { @is_enrolled(lowering.recorded.by) }
+      })
       and (if @molds.row(id) is some(mold) { @is_enrolled(mold.recorded.by) })
       and (if @pieces.row(id) is some(piece) { @is_enrolled(piece.recorded.by) })
       and (if @pieces.row(id)?.failure is some(failure) { @is_enrolled(failure.signed.by) })
@@ -187,6 +190,30 @@ spec fn new_molds_have_their_own_labels(before: State, after: State) -> Bool {
     if before.molds.row(one) is none and after.molds.row(one) is some(a) {
       if after.molds.row(other) is some(b) and a.edition == b.edition {
         one == other or visible.name_key(a.label) != visible.name_key(b.label)
+      }
+    }
+  }
+}
+
+// So nobody's cast is diluted.
+spec fn caps_over_pieces_never_rise(before: State, after: State) -> Bool {
+  every id: Text {
+    if before.pieces.row(id) is some(piece) and before.editions.row(piece.edition) is some(was) {
+      after.editions.row(piece.edition) is some(now) and now.cap <= was.cap
+    }
+  }
+}
+
+spec fn shows_cap(edition: Edition, cap: Int) -> Bool {
+  edition.cap == cap or any lowering in edition.cap_lowerings { lowering.from == cap }
+}
+
+// So whoever has a piece can still find the cap that it was cast under.
+spec fn caps_over_pieces_stay_shown(before: State, after: State) -> Bool {
+  every id: Text, cap: Int {
+    if before.pieces.row(id) is some(piece) and before.editions.row(piece.edition) is some(was) {
+      if shows_cap(was, cap) {
+        after.editions.row(piece.edition) is some(now) and shows_cap(now, cap)
       }
     }
   }

@@ -9,7 +9,7 @@ spec fn survivors_fit(before: State, after: State) -> Bool {
       if before.pieces.row(id) != piece {
         after.is_within_cap(piece.edition)
       } else if before.editions.row(piece.edition) is some(edition) {
-        after.editions.row(piece.edition)?.cap == edition.cap
+        after.editions.row(piece.edition)?.cap == edition.cap or after.is_within_cap(piece.edition)
       }
     }
   }
