@@ -20,6 +20,16 @@ test "an artist enters an edition with its cap" {
   })
 }
 
+test "two editions with one title are separate, each with its own cap and numbers" {
+  with_foundry(cap: 1, it => {
+    twin = add_edition(it.ann, 2)
+    editions = it.ann.get("/editions")
+    expect editions.text_at("items.0.title") == editions.text_at("items.1.title")
+    for mold in [it.mold, add_mold(it.sam, twin)] { expect cast(it.sam, mold, 1).status() == 201 }
+    expect it.ann.get("/editions/{twin}").int_at("remaining") == 1
+  })
+}
+
 test "a cap is a whole number from 1 up" {
   with_server(() => {
     ann = enroll("Ann", ["artist"])

@@ -2,7 +2,8 @@
 import json
 import server/scenarios { Reply, TestClient }
 import ./helpers {
-  add_edition, add_mold, added_id, cast, refusal, registrar, report_mold, set_cap, with_foundry,
+  add_edition, add_mold, added_id, cast, refusal, registrar, report_mold, set_cap, try_add_mold,
+  with_foundry,
 }
 
 with scenarios
@@ -25,6 +26,15 @@ test "names, titles and labels have 1 to 200 characters" {
     _ = send_longest(registrar(), "/people", "name", 200, `"roles":[],`)
     _ = send_longest(it.ann, "/editions", "title", 200, `"cap":1,`)
     _ = send_longest(it.sam, "/editions/{it.edition}/molds", "label", 200)
+  })
+}
+
+// Names and labels are compared in a form in which this one character is 18.
+test "the label with the longest key is recorded once" {
+  with_foundry(cap: 1, it => {
+    label = "\u{fdfa}".repeat(200)
+    expect try_add_mold(it.sam, it.edition, label).text_at("label") == label
+    expect refusal(try_add_mold(it.sam, it.edition, label)) == "409 label_taken"
   })
 }
 

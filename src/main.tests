@@ -4,7 +4,7 @@ import server/access_test { Customer }
 import server/request_search
 import server/scenarios { TestClient, run_command, served_routes, wait }
 import ./helpers {
-  add_edition, add_mold, added_id, cast, confirm_report, enroll, record_failure, registrar,
+  add_edition, add_mold, added_id, cast, confirm_report, enroll, record_failure, registrar, set_cap,
   with_server, withdraw_report,
 }
 
@@ -21,10 +21,11 @@ fn set_up_artist(name: Str) -> Customer {
   founder = enroll("{name}'s founder", ["staff", "witness"])
   witness = enroll("{name}'s witness", ["witness"])
 
-  edition = add_edition(artist, 2)
+  edition = add_edition(artist, 3)
   molds = List.filled_by(3, i => add_mold(founder, edition, "mold {i} made for {name}"))
   expect record_failure(founder, added_id(cast(founder, molds[0], 1))).status() == 200
   _ = add_named(founder, "/molds/{molds[0]}/proofs", "note", name)
+  expect set_cap(artist, edition, 2).status() == 200
 
   mistaken = add_named(founder, "/molds/{molds[1]}/reports", "account", name)
   expect withdraw_report(founder, mistaken).status() == 200

@@ -32,3 +32,9 @@ pub fn enroll(name: Str, role: Str) -> web.Client {
   body = json.object().put("name", name).put("roles", [role]).finish()
   client(client(registrar_token).post_json<Enrolled>("/people", body).token)
 }
+
+pub fn set_cap(artist: web.Client, edition: Str, cap: Int) {
+  body = json.object().put("cap", cap).finish()
+  request = web.Request { method: "PUT", body: :bytes("application/json", body) }
+  _ = artist.request("/editions/{edition}/cap", request)
+}

@@ -4,7 +4,7 @@ import exec
 import json
 import tasks
 import web
-import ./common { Added, enroll, start }
+import ./common { Added, enroll, set_cap, start }
 
 const senders = 32
 const longest_name = "🗿".repeat(200)
@@ -46,11 +46,7 @@ fn flood_server(folder: Setting, artist_name: Str, lowerings: Int) {
   mold = staff.post_json<Added>("/editions/{edition}/molds", `{"label":"Rubber"}`).id
 
   if lowerings > 0 and cast(staff, mold, 2) != 201 { panic("casting didn't begin") }
-  for cap in reverse 8..8 + lowerings {
-    body = json.object().put("cap", cap).finish()
-    request = web.Request { method: "PUT", body: :bytes("application/json", body) }
-    _ = artist.request("/editions/{edition}/cap", request)
-  }
+  for cap in reverse 8..8 + lowerings { set_cap(artist, edition, cap) }
 
   corrected = lowerings + flood(artist, "PUT", "/editions/{edition}/cap", `{"cap":8}`, keyed: true)
   entered = flood(artist, "POST", "/editions", new_edition, keyed: true)

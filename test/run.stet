@@ -1,11 +1,11 @@
-// Checks the built server with real sockets and files: the largest texts, a race of thousands of
-// requests for one edition, and a kill.
+// Checks the built server with real sockets and files: the largest texts and pages, a race of
+// thousands of requests for one edition, and a kill.
 import exec
 import json { Json }
 import tasks
 import unix
 import web
-import ./common { Added, enroll, start }
+import ./common { Added, enroll, set_cap, start }
 
 const cap = 2_000
 
@@ -17,7 +17,9 @@ const longest_name = "🗿".repeat(200)
 const longest_words = "🗿".repeat(4_000)
 const longest_words_escaped = `\ud83d\uddff`.repeat(4_000)
 
-data Edition is Json { total: Int }
+data Lowering is Json { to: Int }
+data Edition is Json { total: Int, cap_lowerings: List<Lowering> }
+data Editions is Json { items: List<Edition> }
 data Piece is Json { number: Int, note: Text? }
 data Report is Json { status: Text }
 data Pieces is Json { items: List<Piece>, next: Text? }
@@ -37,6 +39,15 @@ fn read_pieces(artist: web.Client, edition: Str) -> List<Piece> {
     pieces.extend(page.items)
     cursor = page.next else return pieces
   }
+}
+
+// Enters an edition with the longest title, and lowers its cap from 11 to 1, a step at a time.
+fn add_lowered_edition(artist: web.Client, staff: web.Client) {
+  new_edition = json.object().put("title", longest_name).put("cap", 11).finish()
+  edition = artist.post_json<Added>("/editions", new_edition).id
+  mold = staff.post_json<Added>("/editions/{edition}/molds", `{"label":"Rubber"}`).id
+  _ = staff.post_json<Added>("/molds/{mold}/proofs", `{}`)
+  for lower in reverse 1..11 { set_cap(artist, edition, lower) }
 }
 
 fn main() {
@@ -60,6 +71,8 @@ fn main() {
     panic("the report wasn't confirmed")
   }
 
+  _ = tasks.map_index(199, max_tasks: 32, _ => add_lowered_edition(artist, staff))
+
   _ = exec.stop(server, :kill, 0s)
   server = start()
   pieces = read_pieces(artist, edition)
@@ -72,6 +85,9 @@ fn main() {
   }
 
   if artist.get_json<Edition>("/editions/{edition}").total != cap { panic("the total is wrong") }
+
+  editions = artist.get_json<Editions>("/editions?limit=200").items
+  if editions.count(it => it.cap_lowerings.size == 10) != 199 { panic("a lowering was lost") }
 
   // On Windows, :term is a kill.
   stopped = exec.stop(server, :term, 10s)
