@@ -66,3 +66,18 @@ test "when twenty requests record one label at once, only one gets it" {
     expect it.ann.get("/editions/{it.edition}/molds").int_at("items.size") == 2
   })
 }
+
+// This is short enough for the simulation to try many more orders.
+test "when two of the staff record one label at once, only one gets it" {
+  with_foundry(cap: 80, it => {
+    (sams, dees) = simulate(
+      only: [],
+      () => tasks.all(
+        () => try_add_mold(it.sam, it.edition, "Plaster").status(),
+        () => try_add_mold(it.dee, it.edition, "PLASTER ").status(),
+      ),
+    )
+
+    expect [sams, dees].sorted() == [201, 409]
+  })
+}
