@@ -4,32 +4,40 @@
 None.
 
 ## Rules that must always hold
-1. No number is issued twice in an edition, even if the cast that bore it was destroyed.
+1. No number is issued twice among an edition's casts, or among its proofs, even if the piece that bore it was destroyed.
 2. An edition never has more casts and proofs than its cap. Only failures recorded as destroyed are left out.
 3. A mold is retired only when a witness confirms its destruction, and that witness isn't the person who reported it.
 4. Nothing is cast from a retired mold, and it stays retired.
-5. What has been entered in a register is never lost or rewritten, and names who entered it. The one exception is a cap that's corrected before anything is cast.
+5. What has been entered in a register is never lost or rewritten, and names who entered it. The one exception is a cap or a split that's corrected before anything is cast.
 6. Only an edition's artist sets its cap, and only foundry staff record its molds and pieces.
 7. An artist never sees another artist's editions, unless they also work as staff or as a witness.
 8. Nobody is enrolled under a name that's in use, so that one person doesn't become two by accident. Case, the kind and number of spaces, and characters that can't be seen make no difference to a name. Letters that only look alike, such as a Latin and a Cyrillic a, do.
 9. Once anything is cast, an edition's cap never rises, and is never below its total.
 10. Every cap that an edition has had since its first cast stays in the register.
 11. No mold is recorded under a label that its edition already has, whatever the status of the mold that has it. Labels are compared as names are, and shown as typed.
+12. A split edition never has more numbered casts or more proofs than that part allows. Only failures recorded as destroyed are left out.
+13. Once anything is cast, neither part of a split edition grows, and every split since then stays in the register.
 
 ## Other rules
 - There's one foundry. All staff work on every edition, and any witness may confirm any report but their own.
 - An artist may give two editions the same title, as with "Untitled". They're separate editions, each with its own cap and numbers.
-- Before anything is cast, the artist can set any cap, and the earlier figure isn't kept.
-- Once anything is cast, the artist's new cap gets the first of these that applies:
-  - A higher cap gets 409 `cap_fixed`, even if the edition once had it.
-  - The same cap gets 200, and records nothing.
-  - A cap below the `total` gets 409 `cap_below_total`. Destroyed failures don't count, and the numbers that were issued don't matter.
+- An edition with a `proof_cap` is split into two parts. That many of its places are for proofs, and the rest are the numbered run. A `proof_cap` of null counts as left out.
+- Before anything is cast, the artist can set any cap and split, and the earlier figures aren't kept. Leaving out `proof_cap` removes the split.
+- Once anything is cast, the artist's new cap and split get the first of these that applies:
+  - Leaving out a split edition's `proof_cap` gets 409 `split_needed`.
+  - A higher cap or a larger part gets 409 `cap_fixed`, even if the edition once had it. So places can't move between parts. An unsplit edition may be given its first split.
+  - The same cap and split get 200, and record nothing.
+  - A cap or a part below its `total` gets 409 `cap_below_total`. Destroyed failures don't count, the numbers that were issued don't matter, and their pieces stand.
   - After 10 lowerings, another gets 409 `too_many_lowerings`.
-  - Any other gets 200, is listed in `cap_lowerings`, and binds at once, even if every mold is retired.
+  - Any other gets 200, is listed in `cap_lowerings`, and binds at once, even if every mold is retired. A first split is one of the 10, even if the cap stays the same.
 - A new mold may follow a retired one, under a new label. The cap and the numbers belong to the edition, whichever mold is used.
-- Staff give each cast's number, in any order, and it may be higher than the cap. Proofs aren't numbered.
+- Staff give each cast's number, in any order. They may give a proof one too, from a series of its own, so cast 1 and proof 1 may both exist. In an unsplit edition, a number may be higher than the cap.
+- A part's open numbers are the lowest that no destroyed failure of its series bore, as many as it has places. So a run of 8 has 1 to 8, and gains 9 when cast 3 fails.
+- In a split edition, a cast or a proof that gets no other refusal, such as `number_taken` or `cap_reached`, gets the first of these that applies:
+  - 409 `run_full` or `proofs_full`, if its part has no place left. Proofs with no number count.
+  - 409 `number_too_high`, if its number is above its part's open numbers.
 - A failure needs no witness. So one of the staff can record any piece as destroyed, and cast another in its place. The register shows who did.
-- A failure that's destroyed at once can be recorded even when the edition is full. It uses up any number that it bore, and stops the cap from rising as any cast does.
+- A failure that's destroyed at once can be recorded even when the edition or its part is full, and with any number that hasn't been issued. It uses up that number, and stops the cap from rising as any cast does.
 - A recorded piece can be marked as a failure after its mold is retired. That can't be undone.
 - A sound piece that's destroyed later, as in a fire, still counts, so there's no route for recording that.
 - Nothing is cast or entered as a new piece from a mold that's reported destroyed. So the register never learns the number of a failed cast that wasn't entered in time, and may issue it from another mold.
@@ -40,6 +48,6 @@ None.
 - The registrar is trusted, and the register doesn't show what they do. They can't read or write a register with their own token, but they can make one for a witness and confirm a report with it. Only the server's log shows that the token was replaced.
 - An id may show that others are making entries, but not whose or what. It starts with a counter of the rows that anyone added earlier in the same millisecond. If the clock is set back, that counts every new row until the clock catches up.
 - An edition that the caller may not see gets 404. A write that needs a role they lack gets 403.
-- Names, titles and labels have up to 200 characters, and other texts up to 4,000. Each needs a character that can be seen, so spaces, control characters and zero-width ones aren't enough. Caps and numbers run from 1 to 1,000,000,000.
+- Names, titles and labels have up to 200 characters, and other texts up to 4,000. Each needs a character that can be seen, so spaces, control characters and zero-width ones aren't enough. Caps and numbers run from 1 to 1,000,000,000, and a `proof_cap` from 0 to its cap.
 - An artist has at most 10,000 editions, and gets 429 after asking for 10,000 corrections of a cap in a day, whether before or after casting, and whether or not they were refused. A restart resets that count. Staff have no quota, so that no quota can keep a real cast out of the register.
 - A correction's response isn't stored if it lists lowerings and is over 2,000 bytes, which takes a long name or title. Its retry under the same `Idempotency-Key` gets 409 `already_done`, and records nothing.
