@@ -177,7 +177,8 @@ pub fn State.record_piece(edit self, tx: Tx, id: Str, casting: Casting) -> Piece
   @require_role(tx.user_id, :staff)
   mold = @mold_in_use(casting.mold)
   edition = @editions.get(mold.edition) else panic("every mold has an edition")
-  if casting.mark is :numbered(number) and @times_issued(mold.edition, number) > 0 {
+  series = casting.mark.series()
+  if casting.mark.number() is some(number) and @times_issued(mold.edition, series, number) > 0 {
     fail error.conflict("Number {number} has already been issued.", code: "number_taken")
   }
 

@@ -51,8 +51,15 @@ pub fn cast(staff: TestClient, mold: Str, number: Int) -> Reply {
   staff.post("/molds/{mold}/casts", json.object().put("number", number).finish())
 }
 
-pub fn cast_proof(staff: TestClient, mold: Str) -> Reply {
-  staff.post("/molds/{mold}/proofs", `{}`)
+pub fn cast_proof(staff: TestClient, mold: Str, number: Int? = none) -> Reply {
+  body = if number is some(n) { json.object().put("number", n) } else { json.object() }
+  staff.post("/molds/{mold}/proofs", body.finish())
+}
+
+// Records a failure that was destroyed at once. `field` is "number" or "proof_number".
+pub fn fail_at_once(staff: TestClient, mold: Str, field: Str, number: Int) -> Reply {
+  body = json.object().put("reason", "Short pour.").put(field, number).finish()
+  staff.post("/molds/{mold}/failures", body)
 }
 
 pub fn record_failure(staff: TestClient, piece: Str) -> Reply {

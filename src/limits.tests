@@ -2,8 +2,8 @@
 import json
 import server/scenarios { Reply, TestClient }
 import ./helpers {
-  add_edition, add_mold, added_id, cast, refusal, registrar, report_mold, set_cap, try_add_mold,
-  with_foundry,
+  add_edition, add_mold, added_id, cast, cast_proof, fail_at_once, refusal, registrar, report_mold,
+  set_cap, try_add_mold, with_foundry,
 }
 
 with scenarios
@@ -60,11 +60,14 @@ test "caps and numbers run from 1 to 1,000,000,000" {
       expect it.ann.put(cap, json.object().put("cap", beyond).finish()).status() == 400
       failed = json.object().put("reason", "Short pour.").put("number", beyond).finish()
       expect it.sam.post(failures, failed).status() == 400
+      expect fail_at_once(it.sam, it.mold, "proof_number", beyond).status() == 400
+      expect cast_proof(it.sam, it.mold, beyond).status() == 400
     }
 
     expect it.ann.put(cap, `{"cap":1000000000}`).int_at("cap") == 1_000_000_000
     mold = add_mold(it.sam, add_edition(it.ann, 1_000_000_000))
     expect cast(it.sam, mold, 1_000_000_000).int_at("number") == 1_000_000_000
+    expect cast_proof(it.sam, mold, 1_000_000_000).int_at("number") == 1_000_000_000
   })
 }
 

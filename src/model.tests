@@ -30,8 +30,9 @@ type Step =
   | set_cap(Actor, Position, Small)
   | add_mold(Actor, Position, Label?)  // With none, its label is the step's own text.
   | cast(Actor, Position, Small)
-  | proof(Actor, Position)
+  | proof(Actor, Position, Small?)
   | fail_at_once(Actor, Position, Small?)
+  | fail_proof_at_once(Actor, Position, Small)
   | fail_later(Actor, Position)
   | report(Actor, Position)
   | confirm(Actor, Position)
@@ -212,17 +213,24 @@ fn Model.add_mold(edit self, by: Person, at: Int, label: Str, reads_as: Str) {
   expect json.decode_strict<Mold>(reply.body) == @molds.last()
 }
 
-// `text` is the reason for a failure, and otherwise a note.
-fn Model.add_piece(edit self, by: Person, at: Int, number: Small?, is_failure: Bool, text: Str) {
-  mold = @molds[at]
-  route = if is_failure { "failures" } else if number is none { "proofs" } else { "casts" }
-  fields = json.object().put(if is_failure { "reason" } else { "note" }, text)
-  body = if number is some(n) { fields.put("number", n).finish() } else { fields.finish() }
-  reply = by.client.post("/molds/{mold.id}/{route}", body)
+// Each way to record a piece, and the fields in which it sends its number and its text.
+table Entry    | route: Str | number_field: Str | text_field: Str | kind: Str {
+  cast         | "casts"    | "number"          | "note"          | "numbered"
+  proof        | "proofs"   | "number"          | "note"          | "proof"
+  failed_cast  | "failures" | "number"          | "reason"        | "numbered"
+  failed_proof | "failures" | "proof_number"    | "reason"        | "proof"
+}
 
-  borne = number.map(n => Int(n))
-  is_repeat = borne is not none
-    and @pieces.any(piece => piece.edition == mold.edition and piece.number == borne)
+fn Model.add_piece(edit self, by: Person, at: Int, entry: Entry, number: Small?, text: Str) {
+  mold = @molds[at]
+  fields = json.object().put(entry.text_field, text)
+  body = if number is some(n) { fields.put(entry.number_field, n) } else { fields }
+  reply = by.client.post("/molds/{mold.id}/{entry.route}", body.finish())
+
+  (borne, is_failure) = (number.map(n => Int(n)), entry.route == "failures")
+  kind = if is_failure and borne is none { "unmarked" } else { entry.kind }
+  series = @pieces.filter(piece => piece.edition == mold.edition and piece.kind == kind)
+  is_repeat = borne is not none and series.any(piece => piece.number == borne)
   fits = is_failure or @editions[@edition_at(mold.edition)].remaining > 0
   is_possible = mold.status == "in_use" and fits and not is_repeat
   if not by.is_done(reply, "staff", [(not is_possible, 409)], 201) { return }
@@ -231,7 +239,7 @@ fn Model.add_piece(edit self, by: Person, at: Int, number: Small?, is_failure: B
     id: reply.text_at("id"),
     edition: mold.edition,
     mold: mold.id,
-    kind: if borne is not none { "numbered" } else if is_failure { "unmarked" } else { "proof" },
+    kind,
     number: borne,
     note: if is_failure { none } else { text },
     recorded: by.signed(reply),
@@ -327,10 +335,13 @@ fn Model.take_step(edit self, step: Step, text: Str) {
     :add_mold(by, at, some(label)) =>
       @add_mold(@actor(by, "staff"), at % @editions.size, label.typed, label.reads_as)
     :add_mold(by, at, none) => @add_mold(@actor(by, "staff"), at % @editions.size, text, text)
-    :cast(by, at, number) => @add_piece(@actor(by, "staff"), at % @molds.size, number, false, text)
-    :proof(by, at) => @add_piece(@actor(by, "staff"), at % @molds.size, none, false, text)
+    :cast(by, at, number) => @add_piece(@actor(by, "staff"), at % @molds.size, :cast, number, text)
+    :proof(by, at, number) =>
+      @add_piece(@actor(by, "staff"), at % @molds.size, :proof, number, text)
     :fail_at_once(by, at, number) =>
-      @add_piece(@actor(by, "staff"), at % @molds.size, number, true, text)
+      @add_piece(@actor(by, "staff"), at % @molds.size, :failed_cast, number, text)
+    :fail_proof_at_once(by, at, number) =>
+      @add_piece(@actor(by, "staff"), at % @molds.size, :failed_proof, number, text)
     :fail_later(by, at) => if @pieces.size > 0 {
       @fail_later(@actor(by, "staff"), at % @pieces.size, text)
     }
@@ -482,9 +493,12 @@ test "the server agrees with plain lists about a register that has every kind of
   expect_agreement([
     :set_cap(:just(:ann), 0, 3),
     :cast(:just(:sam), 0, 1),
-    :proof(:just(:dee), 1),
+    :proof(:just(:dee), 1, none),
     :fail_at_once(:just(:sam), 0, 2),
     :fail_at_once(:just(:dee), 2, none),
+    :fail_proof_at_once(:just(:sam), 0, 2),
+    :proof(:just(:dee), 1, 2),
+    :proof(:just(:dee), 3, 2),
     :fail_later(:just(:dee), 0),
     :cast(:just(:sam), 1, 3),
     :set_cap(:just(:ann), 0, 1),
@@ -527,7 +541,7 @@ test "the server agrees with plain lists when people change jobs and tokens" {
     // Bo sees Ann's editions only while on the staff, and can't set their caps even then.
     :toggle_job(:bo, :staff),
     :set_cap(:just(:bo), 1, 3),
-    :proof(:just(:bo), 1),
+    :proof(:just(:bo), 1, none),
     :toggle_job(:bo, :staff),
     :toggle_job(:ann, :artist),
     :set_cap(:just(:ann), 1, 3),

@@ -35,7 +35,7 @@ fn view(state: State, id: Str, piece: Piece) -> PieceView {
     mold: piece.mold,
     kind: match piece.mark {
       :numbered(_) => :numbered
-      :proof => :proof
+      :proof | :numbered_proof(_) => :proof
       :unmarked => :unmarked
     },
     number: piece.mark.number(),
@@ -65,14 +65,16 @@ fn record_cast(caller: SignedIn<Text>, request: Request, id: Str, new: NewCast) 
   record(caller, request, Casting { mold: id, mark: :numbered(new.number), note: new.note })
 }
 
-data NewProof is Json { note: VisibleWords? }
+data NewProof is Json { number: Number?, note: VisibleWords? }
 
 fn record_proof(caller: SignedIn<Text>, request: Request, id: Str, new: NewProof) -> Response {
-  record(caller, request, Casting { mold: id, mark: :proof, note: new.note })
+  mark: Mark = if new.number is some(number) { :numbered_proof(number) } else { :proof }
+  record(caller, request, Casting { mold: id, mark, note: new.note })
 }
 
-// `number` is the one that the cast bore, if it had been given one.
-data FailedCast is Json { reason: VisibleWords, number: Number? }
+// If the piece had been given a number, that's `number` for a cast and `proof_number` for a proof.
+data FailedCast is Json { reason: VisibleWords, number: Number?, proof_number: Number? }
+  where number is none or proof_number is none, "can't have both a number and a proof_number"
 
 fn record_failed_cast(
   caller: SignedIn<Text>,
@@ -80,7 +82,12 @@ fn record_failed_cast(
   id: Str,
   new: FailedCast,
 ) -> Response {
-  mark: Mark = if new.number is some(number) { :numbered(number) } else { :unmarked }
+  mark: Mark = match (new.number, new.proof_number) {
+    (some(number), _) => :numbered(number)
+    (none, some(number)) => :numbered_proof(number)
+    (none, none) => :unmarked
+  }
+
   record(caller, request, Casting { mold: id, mark, failure: new.reason })
 }
 

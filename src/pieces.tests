@@ -1,7 +1,8 @@
 import tasks
 import server/scenarios
 import ./helpers {
-  add_edition, add_mold, added_id, cast, cast_proof, enroll, record_failure, refusal, with_foundry,
+  add_edition, add_mold, added_id, cast, cast_proof, enroll, fail_at_once, record_failure, refusal,
+  with_foundry,
 }
 
 with scenarios
@@ -31,6 +32,38 @@ test "a number is issued once in an edition, whichever mold is used" {
   })
 }
 
+test "proofs have a series of their own, in which a number is issued once" {
+  with_foundry(cap: 8, it => {
+    expect cast(it.sam, it.mold, 1).status() == 201
+    first = cast_proof(it.sam, it.mold, 1)
+    expect first.text_at("kind") == "proof" and first.int_at("number") == 1
+    expect refusal(cast_proof(it.sam, it.mold, 1)) == "409 number_taken"
+
+    expect record_failure(it.sam, added_id(first)).int_at("number") == 1
+    spare = add_mold(it.sam, it.edition, "Spare")
+    expect refusal(cast_proof(it.dee, spare, 1)) == "409 number_taken"
+    expect cast_proof(it.sam, it.mold, 88).status() == 201
+    expect cast(it.sam, it.mold, 88).status() == 201
+    expect cast_proof(it.sam, add_mold(it.sam, add_edition(it.ann, 8)), 1).status() == 201
+  })
+}
+
+test "a proof that failed at once is listed as a proof, and uses up its number" {
+  with_foundry(cap: 8, it => {
+    failed = fail_at_once(it.sam, it.mold, "proof_number", 1)
+    expect failed.status() == 201 and failed.text_at("failure.text") == "Short pour."
+    expect failed.text_at("kind") == "proof" and failed.int_at("number") == 1
+    expect it.ann.get("/editions/{it.edition}/pieces").json_at("items.0") == failed.body
+
+    expect refusal(cast_proof(it.sam, it.mold, 1)) == "409 number_taken"
+    expect refusal(fail_at_once(it.sam, it.mold, "proof_number", 1)) == "409 number_taken"
+    expect cast(it.sam, it.mold, 1).status() == 201
+
+    both = `{"reason":"Short pour.","number":2,"proof_number":2}`
+    expect it.sam.post("/molds/{it.mold}/failures", both).status() == 400
+  })
+}
+
 test "casts and proofs count together against the cap" {
   with_foundry(cap: 3, it => {
     spare = add_mold(it.sam, it.edition, "Spare")
@@ -50,7 +83,6 @@ test "a piece needs a mold, a number from 1 up, and someone on the staff" {
   with_foundry(cap: 3, it => {
     expect cast(it.sam, "nothing", 1).status() == 404
     for number in [0, -1, 1_000_000_001] { expect cast(it.sam, it.mold, number).status() == 400 }
-    expect it.sam.post("/molds/{it.mold}/proofs", `{"number":1}`).status() == 400
     for client in [it.ann, it.wes] {
       expect refusal(cast(client, it.mold, 1)) == "403 wrong_role"
       expect refusal(cast_proof(client, it.mold)) == "403 wrong_role"

@@ -44,12 +44,19 @@ pub data Mold { edition: Text, label: Name, recorded: Signature }
 
 pub type Number = Int where 1 <= it <= 1_000_000_000
 
-// What's stamped on a piece. An artist proof is outside the numbered run, and only a cast that
-// failed before it was stamped is unmarked.
-pub type Mark = numbered(Number) | proof | unmarked
+// What's stamped on a piece. An artist proof is outside the numbered run, and may have a number or
+// not. Only a cast that failed before it was stamped is unmarked.
+pub type Mark = numbered(Number) | proof | unmarked | numbered_proof(Number)
 
 pub fn Mark.number(self) -> Number? {
-  if self is :numbered(number) { number } else { none }
+  if self is :numbered(number) | :numbered_proof(number) { number } else { none }
+}
+
+// The numbered run and the proofs each have their own numbers.
+pub type Series = run | proofs
+
+pub fn Mark.series(self) -> Series {
+  if self is :proof | :numbered_proof(_) { :proofs } else { :run }
 }
 
 // Anything that was cast from a mold. A `failure` says that it failed and was destroyed.

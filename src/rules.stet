@@ -120,8 +120,8 @@ pub State is saved_state.Stored {
     proved require kept_failures_by_staff
 
     numbers_unique = pieces.all_changes(before.pieces, (_, was, now) => match (was, now) {
-      (none, some(Piece { edition, mark: :numbered(number), .. })) =>
-        after.times_issued(edition, number) == 1
+      (none, some(Piece { edition, mark, .. })) if mark.number() is some(number) =>
+        after.times_issued(edition, mark.series(), number) == 1
       else => true
     })
 

@@ -10,7 +10,7 @@ import server/verbs
 import ./paging { Wanted }
 import ./rows {
   Cap, Casting, Edition, Lowering, Mark, Mold, MoldStatus, Person, Piece, Report, ReportStatus,
-  Role, Signature, Statement, VisibleName, VisibleWords,
+  Role, Series, Signature, Statement, VisibleName, VisibleWords,
 }
 import ./visible
 
@@ -77,14 +77,16 @@ fn State.molds_labeled(self, edition_id: Str, label: Str) -> Int {
 pub data PieceIndexes {
   edition: store.Index<Text>,
   counted: store.Index<Text>,
-  number: store.Index<(Text, Int)>,
+  number: store.Index<(Text, Int, Int)>,  // by edition, series and number
 }
 
 pub PieceIndexes is store.Indexes<Text, Piece> {
   fn add_keys(edit self, _id: Text, piece: Piece) {
     @edition.add(piece.edition)
     if piece.failure is none { @counted.add(piece.edition) }
-    if piece.mark is :numbered(number) { @number.add_unique((piece.edition, number)) }
+    if piece.mark.number() is some(number) {
+      @number.add_unique((piece.edition, Int(piece.mark.series()), number))
+    }
   }
 }
 
@@ -101,11 +103,11 @@ pub fn State.total(self, edition_id: Str) -> Int {
   @pieces.count_by(it => it.counted, edition_id)
 }
 
-// How many of an edition's pieces have borne this number, including those that were destroyed.
-fn State.times_issued(self, edition_id: Str, number: Int) -> Int {
-  claim (result > 0) == @has_issued(edition_id, number)
+// How many pieces in this series have borne this number, including those that were destroyed.
+fn State.times_issued(self, edition_id: Str, series: Series, number: Int) -> Int {
+  claim (result > 0) == @has_issued(edition_id, series, number)
 
-  @pieces.count_by(it => it.number, (edition_id, number))
+  @pieces.count_by(it => it.number, (edition_id, Int(series), number))
 }
 
 pub data ReportIndexes {

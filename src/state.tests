@@ -236,6 +236,15 @@ test "no number is issued twice" {
   expect broken_rule("sam", state => state.pieces.put("new", again)) == "no number is issued twice"
 }
 
+test "no number is issued twice among the proofs, though a cast may have it" {
+  first = piece_by("sam", :numbered_proof(1))
+  expect broken_rule("sam", state => state.pieces.put("new", first)) == "none"
+  expect broken_rule("sam", state => {
+    state.pieces.put("destroyed", first.failed("sam"))
+    state.pieces.put("new", first)
+  }) == "no number is issued twice"
+}
+
 test "no edition goes over its cap" {
   broken = broken_rule("sam", state => {
     state.pieces.put("second", piece_by("sam", :numbered(2)))

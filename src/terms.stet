@@ -17,12 +17,19 @@ spec fn State.is_within_cap(self, edition_id: Str) -> Bool {
   @surviving(edition_id).size() <= edition.cap
 }
 
-spec fn State.has_issued(self, edition_id: Str, number: Int) -> Bool {
+// The number that a mark takes from this series, if any.
+spec fn number_in(series: Series, mark: Mark) -> Int? {
+  match (series, mark) {
+    (:run, :numbered(number)) | (:proofs, :numbered_proof(number)) => number
+    else => none
+  }
+}
+
+spec fn State.has_issued(self, edition_id: Str, series: Series, number: Int) -> Bool {
   any id: Text {
     @pieces.row(id) is some(piece)
       and piece.edition == edition_id
-      and piece.mark is :numbered(borne)
-      and borne == number
+      and number_in(series, piece.mark) == number
   }
 }
 
@@ -86,7 +93,12 @@ spec fn State.may_add_mold(self, person_id: Str, edition_id: Str, label: Str) ->
 spec fn State.may_record(self, person_id: Str, casting: Casting) -> Bool {
   mold = @molds.row(casting.mold) else return false
   edition = @editions.row(mold.edition) else return false
-  is_repeat = casting.mark is :numbered(number) and @has_issued(mold.edition, number)
+  is_repeat = match casting.mark {
+    :numbered(number) => @has_issued(mold.edition, :run, number)
+    :numbered_proof(number) => @has_issued(mold.edition, :proofs, number)
+    :proof | :unmarked => false
+  }
+
   fits = casting.failure is not none or @surviving(mold.edition).size() + 1 <= edition.cap
   @works_as(person_id, :staff) and @is_in_use(casting.mold) and not is_repeat and fits
 }
@@ -117,7 +129,9 @@ spec fn State.may_withdraw(self, person_id: Str, report_id: Str) -> Bool {
 spec fn State.numbers_are_unique(self) -> Bool {
   every one: Text, other: Text {
     if @pieces.row(one) is some(a) and @pieces.row(other) is some(b) {
-      if a.edition == b.edition and a.mark is :numbered(_) and a.mark == b.mark { one == other }
+      if a.edition == b.edition and a.mark == b.mark {
+        one == other or a.mark is :proof | :unmarked
+      }
     }
   }
 }
