@@ -69,12 +69,13 @@ pub fn State.set_token(edit self, tx: Tx, id: Str, token_hash: Text?) -> Person 
 // Editions are the only rows that an artist adds, so this bounds their share of the tables.
 pub const max_editions_per_artist = 10_000
 
-pub fn State.add_edition(edit self, tx: Tx, id: Str, title: VisibleName, cap: Cap) -> Edition {
+pub fn State.add_edition(edit self, tx: Tx, id: Str, title: VisibleName, caps: Caps) -> Edition {
   claim succeeds == (old self).may_add_edition(tx.user_id)
   claim @editions.differs_only_at(old @editions, id)
   claim identical(self, State { ..old self, editions: @editions })
+  claim if succeeds { @editions.row(id) == result and result.title == title }
   claim if succeeds {
-    @editions.row(id) == result and result.title == title and result.cap == cap
+    result.cap == caps.cap and result.proof_cap == caps.proof_cap
   }
 
   @require_role(tx.user_id, :artist)
@@ -82,18 +83,22 @@ pub fn State.add_edition(edit self, tx: Tx, id: Str, title: VisibleName, cap: Ca
     fail error.conflict("You have too many editions.", code: "too_many_editions")
   }
 
-  edition = Edition { title, artist: tx.user_id, entered_at: tx.now, cap }
+  Caps { cap, proof_cap } = caps
+  edition = Edition { title, artist: tx.user_id, entered_at: tx.now, cap, proof_cap }
   @editions.insert(id, edition)
   edition
 }
 
 const max_lowerings = 10
 
-pub fn State.correct_cap(edit self, tx: Tx, id: Str, cap: Cap) -> Edition {
-  claim succeeds == (old self).may_correct_cap(tx.user_id, id, cap)
+pub fn State.correct_cap(edit self, tx: Tx, id: Str, caps: Caps) -> Edition {
+  claim succeeds == (old self).may_correct_cap(tx.user_id, id, caps)
   claim @editions.differs_only_at(old @editions, id)
   claim identical(self, State { ..old self, editions: @editions })
-  claim if succeeds { @editions.row(id) == result and result.cap == cap }
+  claim if succeeds { @editions.row(id) == result }
+  claim if succeeds {
+    result.cap == caps.cap and result.proof_cap == caps.proof_cap
+  }
 
   @require_role(tx.user_id, :artist)
   var edition = @reviewable_edition(tx.user_id, id)
@@ -101,8 +106,13 @@ pub fn State.correct_cap(edit self, tx: Tx, id: Str, cap: Cap) -> Edition {
     fail error.forbidden("Only an edition's artist may set its cap.", code: "not_its_artist")
   }
 
+  Caps { cap, proof_cap } = caps
   if @has_pieces(id) {
-    if cap == edition.cap { return edition }
+    if caps == edition.caps() { return edition }
+    if edition.proof_cap is not none or proof_cap is not none {
+      fail error.conflict("The split can't change, since casting has begun.", code: "cap_fixed")
+    }
+
     if cap > edition.cap {
       fail error.conflict("The cap can't be raised, since casting has begun.", code: "cap_fixed")
     }
@@ -122,7 +132,7 @@ pub fn State.correct_cap(edit self, tx: Tx, id: Str, cap: Cap) -> Edition {
     edition.cap_lowerings.push(Lowering { from: edition.cap, to: cap, recorded: sign(tx) })
   }
 
-  edition.cap = cap
+  edition = Edition { ..edition, cap, proof_cap }
   @editions.put(id, edition)
   edition
 }
@@ -160,6 +170,18 @@ fn State.mold_in_use(self, id: Str) -> Mold {
 
 // ## Pieces
 
+// Fails unless a piece with this mark fits in its part of a split edition.
+fn State.require_place(self, edition_id: Str, mark: Mark, places: Int) {
+  series = mark.series()
+  if @total_in(edition_id, series) >= places {
+    fail match series {
+      :run => error.conflict("The run has reached its cap of {places}.", code: "run_full")
+      :proofs =>
+        error.conflict("The proofs have reached their cap of {places}.", code: "proofs_full")
+    }
+  }
+}
+
 pub fn State.record_piece(edit self, tx: Tx, id: Str, casting: Casting) -> Piece {
   claim succeeds == (old self).may_record(tx.user_id, casting)
   claim @pieces.differs_only_at(old @pieces, id)
@@ -173,6 +195,9 @@ pub fn State.record_piece(edit self, tx: Tx, id: Str, casting: Casting) -> Piece
   }
 
   claim if succeeds and casting.failure is none { @is_within_cap(result.edition) }
+  claim if succeeds and casting.failure is none {
+    @is_within_part(result.edition, casting.mark.series())
+  }
 
   @require_role(tx.user_id, :staff)
   mold = @mold_in_use(casting.mold)
@@ -184,6 +209,10 @@ pub fn State.record_piece(edit self, tx: Tx, id: Str, casting: Casting) -> Piece
 
   if casting.failure is none and @total(mold.edition) >= edition.cap {
     fail error.conflict("The edition has reached its cap of {edition.cap}.", code: "cap_reached")
+  }
+
+  if casting.failure is none and edition.caps().places(series) is some(places) {
+    @require_place(mold.edition, casting.mark, places)
   }
 
   piece = Piece {

@@ -79,7 +79,7 @@ fn can_label_both(first: Str, second: Str) -> Bool {
   var state = State {}
   state.people.put("ann", Person { name: "Ann", roles: [:artist, :staff], token_hash: none })
   tx = saved_state.fake_tx("ann", Moment.epoch())
-  _ = state.add_edition(tx, "heron", "Heron", 8)
+  _ = state.add_edition(tx, "heron", "Heron", Caps { cap: 8 })
   expect state.add_mold(tx, "first", "heron", first).label == first
   _ = state.add_mold(tx, "second", "heron", second) catch error.Error { status: 409, .. } {
     return false

@@ -4,7 +4,7 @@ import server/http { Created, Reply, Request, Response, SignedIn }
 import server/rate
 import server/verbs { Verbs }
 import ./paging { Listing, Wanted, listing }
-import ./rows { Cap, Edition, VisibleName }
+import ./rows { Cap, Caps, Edition, ProofCap, Series, VisibleName, fits_cap }
 import ./state { database, max_editions_per_artist, State }
 import ./views { Named, SignatureView, named, signature_view }
 
@@ -17,6 +17,15 @@ pub fn add_routes(edit router: http.Router<Text>) {
 
 data LoweringView is Json { from: Int, to: Int, recorded: SignatureView }
 
+data PartView is Json { cap: Int, total: Int, remaining: Int }
+
+// Returns none if the edition is unsplit.
+fn part_view(state: State, id: Str, edition: Edition, series: Series) -> PartView? {
+  cap = try edition.caps().places(series)
+  total = state.total_in(id, series)
+  PartView { cap, total, remaining: cap - total }
+}
+
 data EditionView is Json {
   id: Text,
   title: Text,
@@ -26,6 +35,8 @@ data EditionView is Json {
   cap_lowerings: List<LoweringView>,
   total: Int,
   remaining: Int,
+  run: PartView?,
+  proofs: PartView?,
 }
 
 fn view(state: State, id: Str, edition: Edition) -> EditionView {
@@ -43,6 +54,8 @@ fn view(state: State, id: Str, edition: Edition) -> EditionView {
     }),
     total,
     remaining: edition.cap - total,
+    run: part_view(state, id, edition, :run),
+    proofs: part_view(state, id, edition, :proofs),
   }
 }
 
@@ -56,17 +69,19 @@ fn show(caller: SignedIn<Text>, request: Request, id: Str) -> EditionView {
   database.read(request, state => view(state, id, state.edition_for(caller, id)))
 }
 
-data NewEdition is Json { title: VisibleName, cap: Cap }
+data NewEdition is Json { title: VisibleName, cap: Cap, proof_cap: ProofCap? }
+  where fits_cap(proof_cap, cap), "can't have a proof_cap that's over its cap"
 
 fn add(caller: SignedIn<Text>, request: Request, new: NewEdition) -> Response {
   database.write(request, caller, (state, tx) => {
     id = tx.new_id()
-    edition = state.add_edition(tx, id, new.title, new.cap)
+    edition = state.add_edition(tx, id, new.title, Caps { cap: new.cap, proof_cap: new.proof_cap })
     Created(view(state, id, edition)).respond()
   })
 }
 
-data NewCap is Json { cap: Cap }
+data NewCap is Json { cap: Cap, proof_cap: ProofCap? }
+  where fits_cap(proof_cap, cap), "can't have a proof_cap that's over its cap"
 
 // A correction adds no row, but its response is stored for a day under its idempotency key. This
 // bounds those, and still lets an artist correct every cap that they have.
@@ -79,7 +94,7 @@ const max_stored_with_lowerings = 2_000
 fn correct_cap(caller: SignedIn<Text>, request: Request, id: Str, new: NewCap) -> Response {
   rate.enforce(corrections, caller.id)
   database.write(request, caller, (state, tx) => {
-    edition = state.correct_cap(tx, id, new.cap)
+    edition = state.correct_cap(tx, id, Caps { cap: new.cap, proof_cap: new.proof_cap })
     response = http.json_of(200, view(state, id, edition))
     is_large = response.bytes() is some(body) and body.size > max_stored_with_lowerings
     if is_large and not edition.cap_lowerings.is_empty() { tx.mark_response_secret() }

@@ -1,5 +1,5 @@
 // What the scenes share. They run the real server on a simulated network, disk and clock.
-import json
+import json { Json }
 import server/scenarios { Reply, TestClient, as_user }
 import ./main
 
@@ -31,12 +31,19 @@ pub fn added_id(reply: Reply) -> Text {
   reply.text_at("id")
 }
 
-pub fn add_edition(artist: TestClient, cap: Int) -> Text {
-  added_id(artist.post("/editions", json.object().put("title", "Heron").put("cap", cap).finish()))
+data NewEdition is Json { title: Text = "Heron", cap: Int, proof_cap: Int? }
+data NewCap is Json { cap: Int, proof_cap: Int? }
+
+pub fn try_add_edition(artist: TestClient, cap: Int, proof_cap: Int? = none) -> Reply {
+  artist.post("/editions", json.encode(NewEdition { cap, proof_cap }))
 }
 
-pub fn set_cap(artist: TestClient, edition: Str, cap: Int) -> Reply {
-  artist.put("/editions/{edition}/cap", json.object().put("cap", cap).finish())
+pub fn add_edition(artist: TestClient, cap: Int, proof_cap: Int? = none) -> Text {
+  added_id(try_add_edition(artist, cap, proof_cap))
+}
+
+pub fn set_cap(artist: TestClient, edition: Str, cap: Int, proof_cap: Int? = none) -> Reply {
+  artist.put("/editions/{edition}/cap", json.encode(NewCap { cap, proof_cap }))
 }
 
 pub fn try_add_mold(staff: TestClient, edition: Str, label: Str) -> Reply {
@@ -89,11 +96,11 @@ pub data Foundry {
   mold: Text,
 }
 
-pub fn with_foundry(cap: Int, scene: fn(Foundry)) {
+pub fn with_foundry(cap: Int, proof_cap: Int? = none, scene: fn(Foundry)) {
   with_server(() => {
     (ann, sam) = (enroll("Ann", ["artist"]), enroll("Sam", ["staff"]))
     (wes, dee) = (enroll("Wes", ["witness"]), enroll("Dee", ["staff", "witness"]))
-    edition = add_edition(ann, cap)
+    edition = add_edition(ann, cap, proof_cap)
     scene(Foundry { ann, sam, wes, dee, edition, mold: add_mold(sam, edition) })
   })
 }

@@ -34,6 +34,7 @@ fn set_up_artist(name: Str) -> Customer {
   _ = add_named(founder, "/molds/{molds[2]}/reports", "account", name)
 
   expect artist.put("/editions/{add_edition(artist, 5)}/cap", `{"cap":1}`).status() == 200
+  expect set_cap(artist, add_edition(artist, 5, 2), 4, 1).status() == 200
   Customer {
     people: [artist],
     staff: [founder, witness, registrar()],

@@ -45,7 +45,7 @@ pub fn refused_read_tells_nothing(
 
 // Each edit that names a row of a register.
 pub type Edit =
-  | correct_cap(Cap)
+  | correct_cap(Caps)
   | add_mold(VisibleName)
   | record_piece(Casting)
   | record_failure(VisibleWords)
@@ -56,7 +56,7 @@ pub type Edit =
 fn State.refusal_of_edit(edit self, tx: Tx, asked: Edit, id: Str, new_id: Str) -> error.Error? {
   {
     match asked {
-      :correct_cap(cap) => _ = @correct_cap(tx, id, cap)
+      :correct_cap(caps) => _ = @correct_cap(tx, id, caps)
       :add_mold(label) => _ = @add_mold(tx, new_id, id, label)
       :record_piece(casting) => _ = @record_piece(tx, new_id, casting)
       :record_failure(reason) => _ = @record_failure(tx, id, reason)

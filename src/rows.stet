@@ -23,13 +23,35 @@ pub data Person { name: Name, roles: List<Role>, token_hash: Text? }
 
 pub type Cap = Int where 1 <= it <= 1_000_000_000
 
+pub type ProofCap = Int where 0 <= it <= 1_000_000_000
+
+pub fn fits_cap(proof_cap: ProofCap?, cap: Cap) -> Bool {
+  if proof_cap is some(places) { places <= cap } else { true }
+}
+
+// What a contract allows. With a `proof_cap`, the edition is split into two parts, one for each
+// Series.
+pub data Caps { cap: Cap, proof_cap: ProofCap? = none } where fits_cap(proof_cap, cap)
+
+// How many places a part has, or none if the edition is unsplit.
+pub fn Caps.places(self, series: Series) -> Int? {
+  proof_cap = try @proof_cap
+  match series {
+    :run => @cap - proof_cap
+    :proofs => proof_cap
+  }
+}
+
 pub data Edition {
   title: Name,
   artist: Text,
   entered_at: Moment,
   cap: Cap,
   cap_lowerings: List<Lowering> = [],  // oldest first
-}
+  proof_cap: ProofCap? = none,
+} where fits_cap(proof_cap, cap)
+
+pub fn Edition.caps(self) -> Caps { Caps { cap: @cap, proof_cap: @proof_cap } }
 
 // A change to a cap that was made once something had been cast.
 pub data Lowering { from: Cap, to: Cap, recorded: Signature }

@@ -36,11 +36,13 @@ pub State is saved_state.Stored {
     editions_stay = editions.all_changes(before.editions, (_, was, now) => match (was, now) {
       (none, _) => true
       (some(_), none) => false
-      (some(earlier), some(edition)) => edition
-        == Edition { ..earlier, cap: edition.cap, cap_lowerings: edition.cap_lowerings }
+      (some(earlier), some(edition)) => {
+        Edition { cap, proof_cap, cap_lowerings, .. } = edition
+        edition == Edition { ..earlier, cap, proof_cap, cap_lowerings }
+      }
     })
 
-    kept_editions_stay = tx.keeps_rule("only an edition's cap changes", editions_stay)
+    kept_editions_stay = tx.keeps_rule("only an edition's cap and split change", editions_stay)
     proved require kept_editions_stay
 
     caps_only_fall = editions.all_changes(before.editions, (id, was, now) => match (was, now) {
@@ -136,6 +138,17 @@ pub State is saved_state.Stored {
 
     kept_within_cap = tx.keeps_rule("no edition goes over its cap", within_cap)
     proved require kept_within_cap
+
+    within_part = pieces.all_changes(before.pieces, (_, _, now) => match now {
+      some(Piece { edition: id, mark, failure: none, .. })
+        if editions.get(id) is some(edition)
+          and edition.caps().places(mark.series()) is some(places) =>
+            after.total_in(id, mark.series()) <= places
+      else => true
+    })
+
+    kept_within_part = tx.keeps_rule("no part of a split edition goes over its cap", within_part)
+    proved require kept_within_part
 
     molds_in_use = pieces.all_new_values(
       before.pieces,

@@ -9,7 +9,7 @@ import server/store
 import server/verbs
 import ./paging { Wanted }
 import ./rows {
-  Cap, Casting, Edition, Lowering, Mark, Mold, MoldStatus, Person, Piece, Report, ReportStatus,
+  Caps, Casting, Edition, Lowering, Mark, Mold, MoldStatus, Person, Piece, Report, ReportStatus,
   Role, Series, Signature, Statement, VisibleName, VisibleWords,
 }
 import ./visible
@@ -77,16 +77,20 @@ fn State.molds_labeled(self, edition_id: Str, label: Str) -> Int {
 pub data PieceIndexes {
   edition: store.Index<Text>,
   counted: store.Index<Text>,
+  counted_in: store.Index<(Text, Int)>,   // by edition and series
   number: store.Index<(Text, Int, Int)>,  // by edition, series and number
 }
 
 pub PieceIndexes is store.Indexes<Text, Piece> {
   fn add_keys(edit self, _id: Text, piece: Piece) {
+    series = Int(piece.mark.series())
     @edition.add(piece.edition)
-    if piece.failure is none { @counted.add(piece.edition) }
-    if piece.mark.number() is some(number) {
-      @number.add_unique((piece.edition, Int(piece.mark.series()), number))
+    if piece.failure is none {
+      @counted.add(piece.edition)
+      @counted_in.add((piece.edition, series))
     }
+
+    if piece.mark.number() is some(number) { @number.add_unique((piece.edition, series, number)) }
   }
 }
 
@@ -101,6 +105,13 @@ pub fn State.total(self, edition_id: Str) -> Int {
   claim result == min(@surviving(edition_id).size(), 1 << 50)  // An index counts no further.
 
   @pieces.count_by(it => it.counted, edition_id)
+}
+
+// How many of them are in this series.
+pub fn State.total_in(self, edition_id: Str, series: Series) -> Int {
+  claim result == min(@surviving_in(edition_id, series).size(), 1 << 50)
+
+  @pieces.count_by(it => it.counted_in, (edition_id, Int(series)))
 }
 
 // How many pieces in this series have borne this number, including those that were destroyed.

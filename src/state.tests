@@ -1,6 +1,6 @@
 // These tests break each rule in rules.stet on purpose. The routes never do, so nothing else would
 // notice if a rule were weakened or removed.
-import ./rows { Name, Outcome }
+import ./rows { Cap, Name, Outcome }
 
 // Ann and Bo are artists, Sam is on the staff, Wes is a witness, and Dee does both of those jobs.
 fn sample() -> State {
@@ -17,6 +17,10 @@ fn sample() -> State {
     state.pieces.put(id, Piece { ..piece_by("sam", :proof), edition: "egret", mold: "plaster" })
   }
 
+  state.editions.put("crane", split_edition())
+  state.molds.put("sand", Mold { ..mold_by("sam", "Sand"), edition: "crane" })
+  state.pieces.put("crane 1", crane_piece(:numbered(1)))
+  state.pieces.put("crane proof", crane_piece(:proof))
   state.pieces.put("first", piece_by("sam", :numbered(1)))
   state.pieces.put("cracked", piece_by("sam", :numbered(5)).failed("sam"))
   for id in ["torn", "cut"] { state.molds.put(id, mold_by("sam", id)) }
@@ -41,6 +45,13 @@ fn Edition.moved_to(self, cap: Cap) -> Edition {
 
 // The sample has this as "egret", with two proofs.
 fn lowered_edition() -> Edition { Edition { ..edition_by("ann"), cap: 8 }.moved_to(4) }
+
+// The sample has this as "crane", with one cast and one proof.
+fn split_edition() -> Edition { Edition { ..edition_by("ann"), cap: 5, proof_cap: 2 } }
+
+fn crane_piece(mark: Mark) -> Piece {
+  Piece { ..piece_by("sam", mark), edition: "crane", mold: "sand" }
+}
 
 fn signed(by: Str) -> Signature { Signature { by, at: Moment.epoch() } }
 
@@ -118,15 +129,15 @@ test "only its artist enters an edition" {
     == "only its artist enters an edition"
 }
 
-test "only an edition's cap changes" {
+test "only an edition's cap and split change" {
   raised = Edition { ..edition_by("ann"), cap: 3 }
   expect broken_rule("ann", state => state.editions.put("uncast", raised)) == "none"
   expect broken_rule("bo", state => state.editions.put(each("heron", "uncast"), edition_by("bo")))
-    == "only an edition's cap changes"
+    == "only an edition's cap and split change"
 }
 
 test "an edition is never removed, retitled or redated, even before casting" {
-  rule = "only an edition's cap changes"
+  rule = "only an edition's cap and split change"
   retitled = Edition { ..edition_by("ann"), title: "Egret" }
   redated = Edition { ..edition_by("ann"), entered_at: Moment.epoch() - 1h }
   expect broken_rule("ann", state => state.editions.put("uncast", each(retitled, redated))) == rule
@@ -175,9 +186,10 @@ test "an artist has at most 10,000 editions" {
   var state = sample()
   (ann, bo) =
     (saved_state.fake_tx("ann", Moment.epoch()), saved_state.fake_tx("bo", Moment.epoch()))
-  for i in 0..10_000 { _ = state.add_edition(bo, "{i}", "Study", 1) }
-  expect state.add_edition(bo, "one more", "Study", 1) fails error.Error { status: 409, .. }
-  expect state.add_edition(ann, "one more", "Study", 1).artist == "ann"
+  caps = Caps { cap: 1 }
+  for i in 0..10_000 { _ = state.add_edition(bo, "{i}", "Study", caps) }
+  expect state.add_edition(bo, "one more", "Study", caps) fails error.Error { status: 409, .. }
+  expect state.add_edition(ann, "one more", "Study", caps).artist == "ann"
 }
 
 test "staff add a mold to an edition, and it's never rewritten" {
@@ -252,6 +264,23 @@ test "no edition goes over its cap" {
   })
 
   expect broken == "no edition goes over its cap"
+}
+
+fn rule_broken_by_adding(marks: [Mark]) -> Text {
+  broken_rule("sam", state => {
+    for i, mark in marks { state.pieces.put("new {i}", crane_piece(mark)) }
+  })
+}
+
+test "no part of a split edition goes over its cap" {
+  (fitting, extra): (List<Mark>, Mark) = each(
+    ([:numbered(2), :numbered(3)], :numbered(4)),
+    ([:proof], :numbered_proof(1)),
+    ([:numbered_proof(1)], :proof),
+  )
+
+  expect rule_broken_by_adding(fitting) == "none"
+  expect rule_broken_by_adding(fitting + [extra]) == "no part of a split edition goes over its cap"
 }
 
 test "nothing is cast from a destroyed mold" {

@@ -17,6 +17,29 @@ spec fn State.is_within_cap(self, edition_id: Str) -> Bool {
   @surviving(edition_id).size() <= edition.cap
 }
 
+spec fn is_in(series: Series, mark: Mark) -> Bool {
+  match series {
+    :run => mark is :numbered(_)
+    :proofs => mark is :proof | :numbered_proof(_)
+  }
+}
+
+spec fn State.surviving_in(self, edition_id: Str, series: Series) -> SpecMap<Text, Piece> {
+  @pieces.contents().filter((_, piece) => {
+    piece.edition == edition_id and piece.failure is none and is_in(series, piece.mark)
+  })
+}
+
+spec fn part_cap(cap: Int, proof_cap: Int, series: Series) -> Int {
+  if series is :proofs { proof_cap } else { cap - proof_cap }
+}
+
+spec fn State.is_within_part(self, edition_id: Str, series: Series) -> Bool {
+  edition = @editions.row(edition_id) else return true
+  proof_cap = edition.proof_cap else return true
+  @surviving_in(edition_id, series).size() <= part_cap(edition.cap, proof_cap, series)
+}
+
 // The number that a mark takes from this series, if any.
 spec fn number_in(series: Series, mark: Mark) -> Int? {
   match (series, mark) {
@@ -67,13 +90,17 @@ spec fn State.may_add_edition(self, person_id: Str) -> Bool {
   @works_as(person_id, :artist) and @editions_of(person_id).size() < 10_000
 }
 
-spec fn State.may_correct_cap(self, person_id: Str, edition_id: Str, cap: Int) -> Bool {
+spec fn State.may_correct_cap(self, person_id: Str, edition_id: Str, caps: Caps) -> Bool {
   edition = @editions.row(edition_id) else return false
   is_uncast = every id: Text { @pieces.row(id)?.edition != edition_id }
-  may_lower = @surviving(edition_id).size() <= cap < edition.cap and edition.cap_lowerings.size < 10
+  is_same = caps.cap == edition.cap and caps.proof_cap == edition.proof_cap
+  may_lower = @surviving(edition_id).size() <= caps.cap <= edition.cap
+    and edition.proof_cap is none
+    and caps.proof_cap is none
+    and edition.cap_lowerings.size < 10
   @works_as(person_id, :artist)
     and edition.artist == person_id
-    and (is_uncast or cap == edition.cap or may_lower)
+    and (is_uncast or is_same or may_lower)
 }
 
 spec fn State.is_label_taken(self, edition_id: Str, label: Str) -> Bool {
@@ -90,6 +117,13 @@ spec fn State.may_add_mold(self, person_id: Str, edition_id: Str, label: Str) ->
     and not @is_label_taken(edition_id, label)
 }
 
+spec fn State.fits_its_part(self, edition_id: Str, edition: Edition, mark: Mark) -> Bool {
+  proof_cap = edition.proof_cap else return true
+  series: Series = if is_in(:proofs, mark) { :proofs } else { :run }
+  places = part_cap(edition.cap, proof_cap, series)
+  @surviving_in(edition_id, series).size() + 1 <= places
+}
+
 spec fn State.may_record(self, person_id: Str, casting: Casting) -> Bool {
   mold = @molds.row(casting.mold) else return false
   edition = @editions.row(mold.edition) else return false
@@ -99,7 +133,9 @@ spec fn State.may_record(self, person_id: Str, casting: Casting) -> Bool {
     :proof | :unmarked => false
   }
 
-  fits = casting.failure is not none or @surviving(mold.edition).size() + 1 <= edition.cap
+  has_place = @surviving(mold.edition).size() + 1 <= edition.cap
+    and @fits_its_part(mold.edition, edition, casting.mark)
+  fits = casting.failure is not none or has_place
   @works_as(person_id, :staff) and @is_in_use(casting.mold) and not is_repeat and fits
 }
 

@@ -1,0 +1,88 @@
+// Editions whose cap is split into a numbered run and proofs.
+import tasks
+import server/scenarios
+import ./helpers {
+  Foundry, add_edition, add_mold, added_id, cast, cast_proof, fail_at_once, record_failure, refusal,
+  set_cap, try_add_edition, with_foundry,
+}
+
+with scenarios
+
+// The edition has a cap of 12, which is a run of 8 and 4 proofs.
+fn with_split(scene: fn(Foundry)) { with_foundry(cap: 12, proof_cap: 4, scene) }
+
+// Returns a field of the edition, as JSON.
+fn Foundry.shown(self, path: Str) -> Text { @ann.get("/editions/{@edition}").json_at(path) }
+
+test "a run and its proofs each fill up" {
+  with_split(it => {
+    expect it.shown("run") == `{"cap":8,"total":0,"remaining":8}`
+    expect it.shown("proofs") == `{"cap":4,"total":0,"remaining":4}`
+    for number in 1..=8 { expect cast(it.sam, it.mold, number).status() == 201 }
+    expect refusal(cast(it.sam, it.mold, 9)) == "409 run_full"
+    expect it.shown("run") == `{"cap":8,"total":8,"remaining":0}`
+
+    for number in 1..=3 { expect cast_proof(it.sam, it.mold, number).status() == 201 }
+    expect cast_proof(it.sam, it.mold).status() == 201
+    expect refusal(cast_proof(it.sam, it.mold, 4)) == "409 cap_reached"
+  })
+}
+
+test "a proof_cap is a whole number from 0 to the cap" {
+  with_split(it => {
+    for proof_cap in ["13", "-1", "2.5", `"4"`, "99999999999999999999"] {
+      caps = `"cap":12,"proof_cap":` + proof_cap + "}"
+      expect it.ann.post("/editions", `{"title":"Heron",` + caps).status() == 400
+      expect it.ann.put("/editions/{it.edition}/cap", "\{" + caps).status() == 400
+    }
+  })
+}
+
+test "a part may have no places" {
+  with_split(it => {
+    no_proofs = try_add_edition(it.ann, 12, 0)
+    expect no_proofs.json_at("proofs") == `{"cap":0,"total":0,"remaining":0}`
+    expect refusal(cast_proof(it.sam, add_mold(it.sam, added_id(no_proofs)))) == "409 proofs_full"
+
+    expect set_cap(it.ann, it.edition, 12, 12).json_at("run") == no_proofs.json_at("proofs")
+    expect refusal(cast(it.sam, it.mold, 1)) == "409 run_full"
+  })
+}
+
+test "a full part takes a failure, and a destroyed piece frees a place in its own part alone" {
+  with_foundry(cap: 3, proof_cap: 1, it => {
+    (first, proof) = (added_id(cast(it.sam, it.mold, 1)), added_id(cast_proof(it.sam, it.mold)))
+    expect fail_at_once(it.sam, it.mold, "proof_number", 88).status() == 201
+    expect record_failure(it.sam, first).status() == 200
+    expect refusal(cast_proof(it.sam, it.mold, 88)) == "409 number_taken"
+    expect refusal(cast_proof(it.sam, it.mold)) == "409 proofs_full"
+
+    expect record_failure(it.sam, proof).status() == 200
+    expect cast_proof(it.sam, it.mold, 1).status() == 201
+  })
+}
+
+test "before anything is cast, the artist may set any split or remove it" {
+  with_split(it => {
+    expect set_cap(it.ann, it.edition, 12, 6).int_at("run.cap") == 6
+    unsplit = set_cap(it.ann, it.edition, 12)
+    expect unsplit.status() == 200
+    expect not unsplit.body.contains(`"run"`) and not unsplit.body.contains(`"proofs"`)
+    expect it.ann.put("/editions/{it.edition}/cap", `{"cap":12,"proof_cap":null}`).body
+      == unsplit.body
+
+    expect set_cap(it.ann, it.edition, 12, 4).int_at("proofs.cap") == 4
+    expect it.shown("cap_lowerings") == "[]"
+  })
+}
+
+test "when staff race for a part's last place, only one gets it" {
+  with_foundry(cap: 3, proof_cap: 1, it => {
+    (plain, numbered) = simulate(
+      only: [],
+      () => tasks.all(() => cast_proof(it.sam, it.mold), () => cast_proof(it.dee, it.mold, 1)),
+    )
+
+    expect [plain.status(), numbered.status()].sorted() == [201, 409]
+  })
+}
