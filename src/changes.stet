@@ -91,6 +91,47 @@ pub fn State.add_edition(edit self, tx: Tx, id: Str, title: VisibleName, caps: C
 
 const max_lowerings = 10
 
+// Fails unless an edition whose casting has begun may be given these caps, which aren't its own.
+fn State.require_lowering(self, id: Str, edition: Edition, caps: Caps) {
+  if edition.proof_cap is not none and caps.proof_cap is none {
+    fail error.conflict("The edition is split, so give its proof_cap.", code: "split_needed")
+  }
+
+  if caps.cap > edition.cap {
+    fail error.conflict("The cap can't be raised, since casting has begun.", code: "cap_fixed")
+  }
+
+  for series in Series.all {
+    if edition.caps().places(series) is some(was)
+        and caps.places(series) is some(now)
+        and now > was {
+      fail error.conflict("The {series} can't grow, since casting has begun.", code: "cap_fixed")
+    }
+  }
+
+  total = @total(id)
+  if caps.cap < total {
+    fail error.conflict("The edition already has a total of {total}.", code: "cap_below_total")
+  }
+
+  for series in Series.all {
+    part_total = @total_in(id, series)
+    if caps.places(series) is some(places) and places < part_total {
+      fail error.conflict(
+        "The total of the {series} is already {part_total}.",
+        code: "cap_below_total",
+      )
+    }
+  }
+
+  if edition.cap_lowerings.size >= max_lowerings {
+    fail error.conflict(
+      "The cap has been lowered {max_lowerings} times.",
+      code: "too_many_lowerings",
+    )
+  }
+}
+
 pub fn State.correct_cap(edit self, tx: Tx, id: Str, caps: Caps) -> Edition {
   claim succeeds == (old self).may_correct_cap(tx.user_id, id, caps)
   claim @editions.differs_only_at(old @editions, id)
@@ -109,27 +150,14 @@ pub fn State.correct_cap(edit self, tx: Tx, id: Str, caps: Caps) -> Edition {
   Caps { cap, proof_cap } = caps
   if @has_pieces(id) {
     if caps == edition.caps() { return edition }
-    if edition.proof_cap is not none or proof_cap is not none {
-      fail error.conflict("The split can't change, since casting has begun.", code: "cap_fixed")
-    }
-
-    if cap > edition.cap {
-      fail error.conflict("The cap can't be raised, since casting has begun.", code: "cap_fixed")
-    }
-
-    total = @total(id)
-    if cap < total {
-      fail error.conflict("The edition already has a total of {total}.", code: "cap_below_total")
-    }
-
-    if edition.cap_lowerings.size >= max_lowerings {
-      fail error.conflict(
-        "The cap has been lowered {max_lowerings} times.",
-        code: "too_many_lowerings",
-      )
-    }
-
-    edition.cap_lowerings.push(Lowering { from: edition.cap, to: cap, recorded: sign(tx) })
+    @require_lowering(id, edition, caps)
+    edition.cap_lowerings.push(Lowering {
+      from: edition.cap,
+      to: cap,
+      recorded: sign(tx),
+      proof_cap_from: edition.proof_cap,
+      proof_cap_to: proof_cap,
+    })
   }
 
   edition = Edition { ..edition, cap, proof_cap }

@@ -15,7 +15,13 @@ pub fn add_routes(edit router: http.Router<Text>) {
   router.write("PUT /editions/:id/cap", correct_cap)
 }
 
-data LoweringView is Json { from: Int, to: Int, recorded: SignatureView }
+data LoweringView is Json {
+  from: Int,
+  to: Int,
+  proof_cap_from: Int?,
+  proof_cap_to: Int?,
+  recorded: SignatureView,
+}
 
 data PartView is Json { cap: Int, total: Int, remaining: Int }
 
@@ -50,6 +56,8 @@ fn view(state: State, id: Str, edition: Edition) -> EditionView {
     cap_lowerings: edition.cap_lowerings.map(lowering => LoweringView {
       from: lowering.from,
       to: lowering.to,
+      proof_cap_from: lowering.proof_cap_from,
+      proof_cap_to: lowering.proof_cap_to,
       recorded: signature_view(state, lowering.recorded),
     }),
     total,

@@ -53,8 +53,14 @@ pub data Edition {
 
 pub fn Edition.caps(self) -> Caps { Caps { cap: @cap, proof_cap: @proof_cap } }
 
-// A change to a cap that was made once something had been cast.
-pub data Lowering { from: Cap, to: Cap, recorded: Signature }
+// A change to a cap or its split that was made once something had been cast.
+pub data Lowering {
+  from: Cap,
+  to: Cap,
+  recorded: Signature,
+  proof_cap_from: ProofCap? = none,
+  proof_cap_to: ProofCap? = none,
+}
 
 // Who made an entry, and when.
 pub data Signature { by: Text, at: Moment }

@@ -55,12 +55,36 @@ pub State is saved_state.Stored {
       tx.keeps_rule("after casting, a cap never rises or goes below its total", caps_only_fall)
     proved require kept_caps_only_fall
 
+    parts_only_shrink = editions.all_changes(before.editions, (id, was, now) => match (was, now) {
+      (some(earlier), some(edition)) if after.has_pieces(id) => Series.all.all(series => {
+        match (earlier.caps().places(series), edition.caps().places(series)) {
+          (had, none) => had is none
+          (none, some(places)) => after.total_in(id, series) <= places
+          (some(had), some(places)) => after.total_in(id, series) <= places <= had
+        }
+      })
+      else => true
+    })
+
+    kept_parts_only_shrink = tx.keeps_rule(
+      "after casting, a split stays, and no part grows or goes below its total",
+      parts_only_shrink,
+    )
+    proved require kept_parts_only_shrink
+
     lowerings_listed = editions.all_changes(before.editions, (id, was, now) => match (was, now) {
       (_, none) => true
       (none, some(edition)) => edition.cap_lowerings.is_empty()
-      (some(earlier), some(edition)) if after.has_pieces(id) and edition.cap != earlier.cap => {
-        recorded = Signature { by: tx.user_id, at: tx.now }
-        lowering = Lowering { from: earlier.cap, to: edition.cap, recorded }
+      (some(earlier), some(edition))
+          if after.has_pieces(id) and edition.caps() != earlier.caps() => {
+        lowering = Lowering {
+          from: earlier.cap,
+          to: edition.cap,
+          recorded: Signature { by: tx.user_id, at: tx.now },
+          proof_cap_from: earlier.proof_cap,
+          proof_cap_to: edition.proof_cap,
+        }
+
         edition.cap_lowerings == earlier.cap_lowerings + [lowering]
       }
       (some(earlier), some(edition)) => edition.cap_lowerings == earlier.cap_lowerings

@@ -2,8 +2,8 @@
 import tasks
 import server/scenarios
 import ./helpers {
-  Foundry, add_edition, add_mold, added_id, cast, cast_proof, fail_at_once, record_failure, refusal,
-  set_cap, try_add_edition, with_foundry,
+  Foundry, add_edition, add_mold, added_id, cast, cast_proof, enroll, fail_at_once, record_failure,
+  refusal, set_cap, try_add_edition, with_foundry,
 }
 
 with scenarios
@@ -73,6 +73,78 @@ test "before anything is cast, the artist may set any split or remove it" {
 
     expect set_cap(it.ann, it.edition, 12, 4).int_at("proofs.cap") == 4
     expect it.shown("cap_lowerings") == "[]"
+  })
+}
+
+test "after casting, a split can only come down, and no further than each part's total" {
+  with_split(it => {
+    for number in [1, 2, 8] { _ = added_id(cast(it.sam, it.mold, number)) }
+    _ = added_id(cast_proof(it.sam, it.mold, 1))
+
+    for cap in [1, 12, 13] {
+      expect refusal(set_cap(it.ann, it.edition, cap)) == "409 split_needed"
+    }
+
+    for (cap, proof_cap) in [(12, 3), (12, 5), (10, 1), (13, 4), (5, 5)] {
+      expect refusal(set_cap(it.ann, it.edition, cap, proof_cap)) == "409 cap_fixed"
+    }
+
+    expect set_cap(it.ann, it.edition, 12, 4).json_at("cap_lowerings") == "[]"
+    for (cap, proof_cap) in [(6, 4), (8, 0)] {
+      expect refusal(set_cap(it.ann, it.edition, cap, proof_cap)) == "409 cap_below_total"
+    }
+
+    lowered = set_cap(it.ann, it.edition, 6, 2)
+    expect lowered.int_at("cap_lowerings.size") == 1
+    expect lowered.json_at("cap_lowerings.0")
+      .starts_with(`{"from":12,"to":6,"proof_cap_from":4,"proof_cap_to":2,"recorded":`)
+    expect it.shown("run") == `{"cap":4,"total":3,"remaining":1}`
+    expect cast(it.sam, it.mold, 4).status() == 201
+    expect refusal(cast(it.sam, it.mold, 3)) == "409 run_full"
+  })
+}
+
+test "a first split after casting is one of the 10 lowerings, though the cap stays the same" {
+  with_foundry(cap: 80, it => {
+    _ = added_id(cast(it.sam, it.mold, 1))
+    for cap in reverse 71..80 { expect set_cap(it.ann, it.edition, cap).status() == 200 }
+    expect it.shown("cap_lowerings.0").starts_with(`{"from":80,"to":79,"recorded":`)
+    expect refusal(set_cap(it.ann, it.edition, 72, 4)) == "409 cap_fixed"
+
+    split = set_cap(it.ann, it.edition, 71, 4)
+    expect split.json_at("cap_lowerings.9")
+      .starts_with(`{"from":71,"to":71,"proof_cap_to":4,"recorded":`)
+    expect set_cap(it.ann, it.edition, 71, 4).body == split.body
+    expect refusal(set_cap(it.ann, it.edition, 4, 4)) == "409 cap_below_total"
+    expect refusal(set_cap(it.ann, it.edition, 70, 4)) == "409 too_many_lowerings"
+  })
+}
+
+test "an edition that has been lowered 10 times stays unsplit" {
+  with_foundry(cap: 80, it => {
+    _ = added_id(cast(it.sam, it.mold, 1))
+    for cap in reverse 70..80 { expect set_cap(it.ann, it.edition, cap).status() == 200 }
+    before = it.ann.get("/editions/{it.edition}").body
+
+    expect set_cap(it.sam, it.edition, 70, 4).status() == 403
+    expect set_cap(enroll("Bea", ["artist"]), it.edition, 70, 4).status() == 404
+    expect refusal(set_cap(it.ann, it.edition, 70, 4)) == "409 too_many_lowerings"
+    expect it.ann.get("/editions/{it.edition}").body == before
+  })
+}
+
+test "a split that's set while staff are casting is never exceeded" {
+  with_foundry(cap: 3, it => {
+    (split, proofs) = simulate(
+      only: [],
+      () => tasks.all(
+        () => set_cap(it.ann, it.edition, 3, 1).status(),
+        () => tasks.map_index(2, _ => cast_proof(it.sam, it.mold).status()),
+      ),
+    )
+
+    expect split is 200 | 409
+    expect proofs.sorted() == if split == 200 { [201, 409] } else { [201, 201] }
   })
 }
 

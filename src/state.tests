@@ -1,6 +1,6 @@
 // These tests break each rule in rules.stet on purpose. The routes never do, so nothing else would
 // notice if a rule were weakened or removed.
-import ./rows { Cap, Name, Outcome }
+import ./rows { Cap, Name, Outcome, ProofCap }
 
 // Ann and Bo are artists, Sam is on the staff, Wes is a witness, and Dee does both of those jobs.
 fn sample() -> State {
@@ -37,10 +37,17 @@ fn edition_by(artist: Str) -> Edition {
   Edition { title: "Heron", artist, entered_at: Moment.epoch(), cap: 2 }
 }
 
-// Changes the cap, and lists that as Ann's doing.
-fn Edition.moved_to(self, cap: Cap) -> Edition {
-  lowering = Lowering { from: @cap, to: cap, recorded: signed("ann") }
-  Edition { ..self, cap, cap_lowerings: @cap_lowerings + [lowering] }
+// Changes the cap and the split, and lists that as Ann's doing.
+fn Edition.moved_to(self, cap: Cap, proof_cap: ProofCap? = none) -> Edition {
+  lowering = Lowering {
+    from: @cap,
+    to: cap,
+    recorded: signed("ann"),
+    proof_cap_from: @proof_cap,
+    proof_cap_to: proof_cap,
+  }
+
+  Edition { ..self, cap, proof_cap, cap_lowerings: @cap_lowerings + [lowering] }
 }
 
 // The sample has this as "egret", with two proofs.
@@ -176,6 +183,36 @@ test "an edition lists just the changes to its cap since casting" {
     ),
     ("uncast", edition_by("ann").moved_to(1)),
     ("new", egret),
+  )
+
+  expect broken_rule("ann", state => state.editions.put(id, wrong))
+    == "an edition lists just the changes to its cap since casting"
+}
+
+test "after casting, a split stays, and no part grows or goes below its total" {
+  (crane, egret) = (split_edition(), lowered_edition())
+  expect broken_rule("ann", state => state.editions.put("crane", crane.moved_to(2, 1))) == "none"
+  expect broken_rule("ann", state => state.editions.put("egret", egret.moved_to(4, 2))) == "none"
+  (id, wrong) = each(
+    ("crane", crane.moved_to(5)),
+    ("crane", crane.moved_to(5, 1)),
+    ("crane", crane.moved_to(4, 3)),
+    ("crane", crane.moved_to(2, 2)),
+    ("crane", crane.moved_to(3, 0)),
+    ("egret", egret.moved_to(4, 1)),
+  )
+
+  expect broken_rule("ann", state => state.editions.put(id, wrong))
+    == "after casting, a split stays, and no part grows or goes below its total"
+}
+
+test "an edition lists each change to its split since casting" {
+  lowered = split_edition().moved_to(4, 1)
+  listed = lowered.cap_lowerings[0]
+  (id, wrong) = each(
+    ("egret", Edition { ..lowered_edition(), proof_cap: 2 }),
+    ("crane", Edition { ..lowered, cap_lowerings: [Lowering { ..listed, proof_cap_from: none }] }),
+    ("crane", Edition { ..lowered, cap_lowerings: [Lowering { ..listed, proof_cap_to: 2 }] }),
   )
 
   expect broken_rule("ann", state => state.editions.put(id, wrong))

@@ -90,13 +90,21 @@ spec fn State.may_add_edition(self, person_id: Str) -> Bool {
   @works_as(person_id, :artist) and @editions_of(person_id).size() < 10_000
 }
 
+// Whether these caps have a split that an edition may be given once its casting has begun.
+spec fn State.may_split(self, edition_id: Str, edition: Edition, caps: Caps) -> Bool {
+  proofs = caps.proof_cap else return edition.proof_cap is none
+  run = caps.cap - proofs
+  @surviving_in(edition_id, :run).size() <= run
+    and @surviving_in(edition_id, :proofs).size() <= proofs
+    and if edition.proof_cap is some(had) { proofs <= had and run <= edition.cap - had }
+}
+
 spec fn State.may_correct_cap(self, person_id: Str, edition_id: Str, caps: Caps) -> Bool {
   edition = @editions.row(edition_id) else return false
   is_uncast = every id: Text { @pieces.row(id)?.edition != edition_id }
   is_same = caps.cap == edition.cap and caps.proof_cap == edition.proof_cap
   may_lower = @surviving(edition_id).size() <= caps.cap <= edition.cap
-    and edition.proof_cap is none
-    and caps.proof_cap is none
+    and @may_split(edition_id, edition, caps)
     and edition.cap_lowerings.size < 10
   @works_as(person_id, :artist)
     and edition.artist == person_id
