@@ -198,7 +198,7 @@ fn State.mold_in_use(self, id: Str) -> Mold {
 
 // ## Pieces
 
-// Fails unless a piece with this mark fits in its part of a split edition.
+// Fails unless a piece with this mark, whose number is new, fits in its part of a split edition.
 fn State.require_place(self, edition_id: Str, mark: Mark, places: Int) {
   series = mark.series()
   if @total_in(edition_id, series) >= places {
@@ -207,6 +207,12 @@ fn State.require_place(self, edition_id: Str, mark: Mark, places: Int) {
       :proofs =>
         error.conflict("The proofs have reached their cap of {places}.", code: "proofs_full")
     }
+  }
+
+  if mark.number() is some(number)
+      and number - @failures_through(edition_id, series, number) > places {
+    highest = @highest_open(edition_id, series, places)
+    fail error.conflict("The highest open number is {highest}.", code: "number_too_high")
   }
 }
 

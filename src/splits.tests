@@ -1,6 +1,6 @@
 // Editions whose cap is split into a numbered run and proofs.
 import tasks
-import server/scenarios
+import server/scenarios { kill, start }
 import ./helpers {
   Foundry, add_edition, add_mold, added_id, cast, cast_proof, enroll, fail_at_once, record_failure,
   refusal, set_cap, try_add_edition, with_foundry,
@@ -62,6 +62,57 @@ test "a full part takes a failure, and a destroyed piece frees a place in its ow
   })
 }
 
+test "a number above its part's open numbers is refused" {
+  with_split(it => {
+    for number in [88, 9] {
+      expect refusal(cast(it.sam, it.mold, number)) == "409 number_too_high"
+    }
+
+    expect refusal(cast_proof(it.sam, it.mold, 5)) == "409 number_too_high"
+    expect it.ann.get("/editions/{it.edition}/pieces").json_at("items") == "[]"
+
+    expect cast(it.sam, it.mold, 1).status() == 201
+    expect cast_proof(it.sam, it.mold, 1).status() == 201
+    expect refusal(cast_proof(it.sam, it.mold, 1)) == "409 number_taken"
+    for number in 2..=4 { expect cast_proof(it.sam, it.mold, number).status() == 201 }
+    expect refusal(cast_proof(it.sam, it.mold)) == "409 proofs_full"
+    expect it.shown("remaining") == "7"
+  })
+}
+
+test "a failure opens another number only if it bore an open one" {
+  with_split(it => {
+    casts = List.filled_by(8, i => added_id(cast(it.sam, it.mold, i + 1)))
+    expect record_failure(it.sam, casts[2]).status() == 200
+    expect it.shown("run") == `{"cap":8,"total":7,"remaining":1}`
+    expect refusal(cast(it.sam, it.mold, 3)) == "409 number_taken"
+    expect refusal(cast(it.sam, it.mold, 10)) == "409 number_too_high"
+
+    for number in [88, 10] {
+      expect fail_at_once(it.sam, it.mold, "number", number).status() == 201
+    }
+
+    expect refusal(cast(it.sam, it.mold, 11)) == "409 number_too_high"
+    expect fail_at_once(it.sam, it.mold, "number", 9).status() == 201
+
+    kill()
+    start([])
+    expect cast(it.sam, it.mold, 11).status() == 201
+    expect refusal(cast_proof(it.sam, it.mold, 5)) == "409 number_too_high"
+  })
+}
+
+test "a proof that failed at once opens another proof's number" {
+  with_split(it => {
+    expect fail_at_once(it.sam, it.mold, "proof_number", 1).status() == 201
+    expect it.shown("proofs") == `{"cap":4,"total":0,"remaining":4}`
+    expect refusal(cast_proof(it.sam, it.mold, 1)) == "409 number_taken"
+    expect cast_proof(it.sam, it.mold, 5).status() == 201
+    expect cast(it.sam, it.mold, 1).status() == 201
+    expect refusal(cast(it.sam, it.mold, 9)) == "409 number_too_high"
+  })
+}
+
 test "before anything is cast, the artist may set any split or remove it" {
   with_split(it => {
     expect set_cap(it.ann, it.edition, 12, 6).int_at("run.cap") == 6
@@ -99,6 +150,7 @@ test "after casting, a split can only come down, and no further than each part's
     expect lowered.json_at("cap_lowerings.0")
       .starts_with(`{"from":12,"to":6,"proof_cap_from":4,"proof_cap_to":2,"recorded":`)
     expect it.shown("run") == `{"cap":4,"total":3,"remaining":1}`
+    expect refusal(cast(it.sam, it.mold, 5)) == "409 number_too_high"
     expect cast(it.sam, it.mold, 4).status() == 201
     expect refusal(cast(it.sam, it.mold, 3)) == "409 run_full"
   })
@@ -156,5 +208,27 @@ test "when staff race for a part's last place, only one gets it" {
     )
 
     expect [plain.status(), numbered.status()].sorted() == [201, 409]
+  })
+}
+
+test "of forty requests at once, just casts 1 to 8 and four proofs are recorded" {
+  with_split(it => {
+    statuses = simulate(only: [], () => tasks.map_index(40, max_tasks: 40, i => {
+      reply = if i % 2 == 0 {
+        cast(it.sam, it.mold, 20 - i / 2)
+      } else {
+        cast_proof(it.sam, it.mold)
+      }
+
+      reply.status()
+    }))
+
+    for number in 1..=20 {
+      expect statuses[(20 - number) * 2] == if number <= 8 { 201 } else { 409 }
+    }
+
+    expect statuses.count(status => status == 201) == 12
+    expect statuses.count(status => status == 409) == 28
+    expect it.shown("proofs.total") == "4"
   })
 }

@@ -77,8 +77,9 @@ fn State.molds_labeled(self, edition_id: Str, label: Str) -> Int {
 pub data PieceIndexes {
   edition: store.Index<Text>,
   counted: store.Index<Text>,
-  counted_in: store.Index<(Text, Int)>,   // by edition and series
-  number: store.Index<(Text, Int, Int)>,  // by edition, series and number
+  counted_in: store.Index<(Text, Int)>,          // by edition and series
+  number: store.Index<(Text, Int, Int)>,         // by edition, series and number
+  failed_number: store.Index<(Text, Int, Int)>,  // the same, of destroyed failures alone
 }
 
 pub PieceIndexes is store.Indexes<Text, Piece> {
@@ -90,7 +91,10 @@ pub PieceIndexes is store.Indexes<Text, Piece> {
       @counted_in.add((piece.edition, series))
     }
 
-    if piece.mark.number() is some(number) { @number.add_unique((piece.edition, series, number)) }
+    if piece.mark.number() is some(number) {
+      @number.add_unique((piece.edition, series, number))
+      if piece.failure is not none { @failed_number.add((piece.edition, series, number)) }
+    }
   }
 }
 
@@ -119,6 +123,23 @@ fn State.times_issued(self, edition_id: Str, series: Series, number: Int) -> Int
   claim (result > 0) == @has_issued(edition_id, series, number)
 
   @pieces.count_by(it => it.number, (edition_id, Int(series), number))
+}
+
+// How many destroyed failures in this series bore a number up to `last`. This visits no rows.
+fn State.failures_through(self, edition_id: Str, series: Series, last: Int) -> Int {
+  claim result == min(@failed_through(edition_id, series, last).size(), 1 << 50)
+
+  failures = @pieces.all_by(it => it.failed_number).under((edition_id, Int(series)))
+  failures.through((edition_id, Int(series), last)).count()
+}
+
+// A part's highest open number, or 0 if it has no places. That's `places`, plus one for each
+// failure below it.
+pub fn State.highest_open(self, edition_id: Str, series: Series, places: Int) -> Int {
+  failures = @failures_through(edition_id, series, Int.max_value())
+  places + failures.partition_point(
+    extra => @failures_through(edition_id, series, places + extra) > extra
+  )
 }
 
 pub data ReportIndexes {

@@ -56,6 +56,20 @@ spec fn State.has_issued(self, edition_id: Str, series: Series, number: Int) -> 
   }
 }
 
+spec fn State.failed_through(
+  self,
+  edition_id: Str,
+  series: Series,
+  last: Int,
+) -> SpecMap<Text, Piece> {
+  @pieces.contents().filter((_, piece) => {
+    piece.edition == edition_id
+      and piece.failure is not none
+      and number_in(series, piece.mark) is some(number)
+      and number <= last
+  })
+}
+
 spec fn State.has_report(self, mold_id: Str, status: ReportStatus) -> Bool {
   any id: Text {
     @reports.row(id) is some(report) and report.mold == mold_id and report.status() == status
@@ -129,7 +143,11 @@ spec fn State.fits_its_part(self, edition_id: Str, edition: Edition, mark: Mark)
   proof_cap = edition.proof_cap else return true
   series: Series = if is_in(:proofs, mark) { :proofs } else { :run }
   places = part_cap(edition.cap, proof_cap, series)
-  @surviving_in(edition_id, series).size() + 1 <= places
+  is_open = if number_in(series, mark) is some(number) {
+    number <= places + @failed_through(edition_id, series, number).size()
+  }
+
+  @surviving_in(edition_id, series).size() + 1 <= places and is_open
 }
 
 spec fn State.may_record(self, person_id: Str, casting: Casting) -> Bool {
