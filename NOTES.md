@@ -32,7 +32,7 @@ None.
   - Any other gets 200, is listed in `cap_lowerings`, and binds at once, even if every mold is retired. A first split is one of the 10, even if the cap stays the same.
 - A new mold may follow a retired one, under a new label. The cap and the numbers belong to the edition, whichever mold is used.
 - Staff give each cast's number, in any order. They may give a proof one too, from a series of its own, so cast 1 and proof 1 may both exist. In an unsplit edition, a number may be higher than the cap.
-- A part's open numbers are the lowest that no destroyed failure of its series bore, as many as it has places. So a run of 8 has 1 to 8, and gains 9 when cast 3 fails.
+- A part's open numbers are the lowest that no destroyed failure of its series bore, as many as it has places. So a run of 8 has 1 to 8, and gains 9 when cast 3 fails. A part with nearly 1,000,000,000 places can so show a `highest` that's over the limit on numbers, which still gets 400.
 - In a split edition, a cast or a proof that gets no other refusal, such as `number_taken` or `cap_reached`, gets the first of these that applies:
   - 409 `run_full` or `proofs_full`, if its part has no place left. Proofs with no number count.
   - 409 `number_too_high`, if its number is above its part's open numbers.

@@ -23,13 +23,19 @@ data LoweringView is Json {
   recorded: SignatureView,
 }
 
-data PartView is Json { cap: Int, total: Int, remaining: Int }
+data PartView is Json { cap: Int, total: Int, remaining: Int, highest: Int, next: Int? }
 
 // Returns none if the edition is unsplit.
 fn part_view(state: State, id: Str, edition: Edition, series: Series) -> PartView? {
   cap = try edition.caps().places(series)
   total = state.total_in(id, series)
-  PartView { cap, total, remaining: cap - total }
+  PartView {
+    cap,
+    total,
+    remaining: cap - total,
+    highest: state.highest_open(id, series, cap),
+    next: if total < cap { state.next_number(id, series) } else { none },
+  }
 }
 
 data EditionView is Json {

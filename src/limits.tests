@@ -71,6 +71,16 @@ test "caps and numbers run from 1 to 1,000,000,000" {
   })
 }
 
+test "a part may have all of the largest cap, though a failure then opens a number too large to give" {
+  with_foundry(cap: 1_000_000_000, proof_cap: 1_000_000_000, it => {
+    expect cast_proof(it.sam, it.mold, 1_000_000_000).status() == 201
+    expect fail_at_once(it.sam, it.mold, "proof_number", 1).status() == 201
+    edition = it.ann.get("/editions/{it.edition}")
+    expect edition.int_at("proofs.highest") == 1_000_000_001 and edition.int_at("proofs.next") == 2
+    expect cast_proof(it.sam, it.mold, 1_000_000_001).status() == 400
+  })
+}
+
 test "a cap can be lowered 10 times after casting, and any number of times before" {
   with_foundry(cap: 99, it => {
     for cap in reverse 80..99 { expect set_cap(it.ann, it.edition, cap).status() == 200 }

@@ -16,11 +16,11 @@ fn Foundry.shown(self, path: Str) -> Text { @ann.get("/editions/{@edition}").jso
 
 test "a run and its proofs each fill up" {
   with_split(it => {
-    expect it.shown("run") == `{"cap":8,"total":0,"remaining":8}`
-    expect it.shown("proofs") == `{"cap":4,"total":0,"remaining":4}`
+    expect it.shown("run") == `{"cap":8,"total":0,"remaining":8,"highest":8,"next":1}`
+    expect it.shown("proofs") == `{"cap":4,"total":0,"remaining":4,"highest":4,"next":1}`
     for number in 1..=8 { expect cast(it.sam, it.mold, number).status() == 201 }
     expect refusal(cast(it.sam, it.mold, 9)) == "409 run_full"
-    expect it.shown("run") == `{"cap":8,"total":8,"remaining":0}`
+    expect it.shown("run") == `{"cap":8,"total":8,"remaining":0,"highest":8}`
 
     for number in 1..=3 { expect cast_proof(it.sam, it.mold, number).status() == 201 }
     expect cast_proof(it.sam, it.mold).status() == 201
@@ -41,7 +41,7 @@ test "a proof_cap is a whole number from 0 to the cap" {
 test "a part may have no places" {
   with_split(it => {
     no_proofs = try_add_edition(it.ann, 12, 0)
-    expect no_proofs.json_at("proofs") == `{"cap":0,"total":0,"remaining":0}`
+    expect no_proofs.json_at("proofs") == `{"cap":0,"total":0,"remaining":0,"highest":0}`
     expect refusal(cast_proof(it.sam, add_mold(it.sam, added_id(no_proofs)))) == "409 proofs_full"
 
     expect set_cap(it.ann, it.edition, 12, 12).json_at("run") == no_proofs.json_at("proofs")
@@ -84,7 +84,8 @@ test "a failure opens another number only if it bore an open one" {
   with_split(it => {
     casts = List.filled_by(8, i => added_id(cast(it.sam, it.mold, i + 1)))
     expect record_failure(it.sam, casts[2]).status() == 200
-    expect it.shown("run") == `{"cap":8,"total":7,"remaining":1}`
+    expect it.shown("run") == `{"cap":8,"total":7,"remaining":1,"highest":9,"next":9}`
+    expect it.shown("proofs.highest") == "4"
     expect refusal(cast(it.sam, it.mold, 3)) == "409 number_taken"
     expect refusal(cast(it.sam, it.mold, 10)) == "409 number_too_high"
 
@@ -93,11 +94,14 @@ test "a failure opens another number only if it bore an open one" {
     }
 
     expect refusal(cast(it.sam, it.mold, 11)) == "409 number_too_high"
+    expect it.shown("run.highest") == "9" and it.shown("proofs.highest") == "4"
     expect fail_at_once(it.sam, it.mold, "number", 9).status() == 201
+    expect it.shown("run.highest") == "11" and it.shown("run.next") == "11"
 
     kill()
     start([])
     expect cast(it.sam, it.mold, 11).status() == 201
+    expect it.shown("proofs.highest") == "4"
     expect refusal(cast_proof(it.sam, it.mold, 5)) == "409 number_too_high"
   })
 }
@@ -105,7 +109,7 @@ test "a failure opens another number only if it bore an open one" {
 test "a proof that failed at once opens another proof's number" {
   with_split(it => {
     expect fail_at_once(it.sam, it.mold, "proof_number", 1).status() == 201
-    expect it.shown("proofs") == `{"cap":4,"total":0,"remaining":4}`
+    expect it.shown("proofs") == `{"cap":4,"total":0,"remaining":4,"highest":5,"next":2}`
     expect refusal(cast_proof(it.sam, it.mold, 1)) == "409 number_taken"
     expect cast_proof(it.sam, it.mold, 5).status() == 201
     expect cast(it.sam, it.mold, 1).status() == 201
@@ -149,7 +153,7 @@ test "after casting, a split can only come down, and no further than each part's
     expect lowered.int_at("cap_lowerings.size") == 1
     expect lowered.json_at("cap_lowerings.0")
       .starts_with(`{"from":12,"to":6,"proof_cap_from":4,"proof_cap_to":2,"recorded":`)
-    expect it.shown("run") == `{"cap":4,"total":3,"remaining":1}`
+    expect it.shown("run") == `{"cap":4,"total":3,"remaining":1,"highest":4,"next":3}`
     expect refusal(cast(it.sam, it.mold, 5)) == "409 number_too_high"
     expect cast(it.sam, it.mold, 4).status() == 201
     expect refusal(cast(it.sam, it.mold, 3)) == "409 run_full"

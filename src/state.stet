@@ -142,6 +142,17 @@ pub fn State.highest_open(self, edition_id: Str, series: Series, places: Int) ->
   )
 }
 
+// The lowest number that this series has never issued.
+pub fn State.next_number(self, edition_id: Str, series: Series) -> Int {
+  issued = @issued_through(edition_id, series, Int.max_value())
+  1 + issued.partition_point(i => @issued_through(edition_id, series, i + 1) == i + 1)
+}
+
+fn State.issued_through(self, edition_id: Str, series: Series, last: Int) -> Int {
+  issued = @pieces.all_by(it => it.number).under((edition_id, Int(series)))
+  issued.through((edition_id, Int(series), last)).count()
+}
+
 pub data ReportIndexes {
   edition: store.Index<Text>,
   is_pending: store.Index<Bool>,
