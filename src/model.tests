@@ -27,7 +27,9 @@ type Actor = anyone_fit | just(Who)
 
 type Step =
   | add_edition(Actor, Small)
+  | add_split_edition(Actor, Small, Position)
   | set_cap(Actor, Position, Small)
+  | set_split(Actor, Position, Small, Position)
   | add_mold(Actor, Position, Label?)  // With none, its label is the step's own text.
   | cast(Actor, Position, Small)
   | proof(Actor, Position, Small?)
@@ -50,7 +52,15 @@ data Named is Json { id: Text, name: Text }
 data Signed is Json { by: Named, at: Moment }
 data Said is Json { text: Text, by: Named, at: Moment }
 
-data Lowering is Json { from: Int, to: Int, recorded: Signed }
+data Lowering is Json {
+  from: Int,
+  to: Int,
+  proof_cap_from: Int?,
+  proof_cap_to: Int?,
+  recorded: Signed,
+}
+
+data Part is Json { cap: Int, total: Int, remaining: Int, highest: Int, next: Int? }
 
 data Edition is Json {
   id: Text,
@@ -61,6 +71,8 @@ data Edition is Json {
   cap_lowerings: List<Lowering> = [],
   total: Int = 0,
   remaining: Int,
+  run: Part? = none,
+  proofs: Part? = none,
 }
 
 data Mold is Json { id: Text, edition: Text, label: Text, status: Text, recorded: Signed }
@@ -119,11 +131,45 @@ fn Model.edition_at(self, id: Str) -> Int {
   @editions.find_where(edition => edition.id == id) else panic("the model has no such edition")
 }
 
-fn Model.recount(edit self) {
-  for edit edition in @editions {
-    edition.total = @pieces.count(piece => piece.edition == edition.id and piece.failure is none)
-    edition.remaining = edition.cap - edition.total
+fn Model.series(self, edition_id: Str, kind: Str) -> List<Piece> {
+  @pieces.filter(piece => piece.edition == edition_id and piece.kind == kind)
+}
+
+// Works a part out by trying each number in turn.
+fn part_with(places: Int, series: [Piece]) -> Part {
+  var open = List<Int>(), number = 1, next = 1
+  while open.size < places {
+    if not series.any(it => it.number == number and it.failure is not none) { open.push(number) }
+    number += 1
   }
+
+  while series.any(it => it.number == next) { next += 1 }
+
+  total = series.count(it => it.failure is none)
+  Part {
+    cap: places,
+    total,
+    remaining: places - total,
+    highest: open.last() else 0,
+    next: if total == places { none } else { next },
+  }
+}
+
+// The edition as it would be shown with this cap and split.
+fn Model.capped(self, edition: Edition, cap: Int, proof_cap: Int?) -> Edition {
+  total = @pieces.count(piece => piece.edition == edition.id and piece.failure is none)
+  Edition {
+    ..edition,
+    cap,
+    total,
+    remaining: cap - total,
+    run: proof_cap.map(places => part_with(cap - places, @series(edition.id, "numbered"))),
+    proofs: proof_cap.map(places => part_with(places, @series(edition.id, "proof"))),
+  }
+}
+
+fn Model.recount(edit self) {
+  @editions = @editions.map(edition => @capped(edition, edition.cap, edition.proofs?.cap))
 }
 
 fn Model.set_mold_status(edit self, id: Str, status: Str) {
@@ -149,6 +195,20 @@ fn Person.is_done(self, reply: Reply, role: Str, refusals: [(Bool, Int)], succes
   expected == success
 }
 
+// The same, where the last refusals are conflicts, of which the first that applies gives its code.
+fn Person.is_free_of(
+  self,
+  conflicts: [(Bool, Str)],
+  reply: Reply,
+  role: Str,
+  refusals: [(Bool, Int)],
+  success: Int,
+) -> Bool {
+  code = conflicts.first_where(((applies, _)) => applies)?.1
+  if reply.status() == 409 { expect code == reply.text_at("error") }
+  @is_done(reply, role, refusals + [(code is not none, 409)], success)
+}
+
 // Returns a time from the reply to this step. Steps are a minute apart, so it's no other step's.
 fn time_at(reply: Reply, path: Str) -> Moment {
   at = json.decode<Moment>(reply.json_at(path))
@@ -168,36 +228,49 @@ fn Person.send(self, path: Str, field: Str, text: Str) -> Reply {
   @client.post(path, json.object().put(field, text).finish())
 }
 
-fn Model.add_edition(edit self, by: Person, title: Str, cap: Int) {
-  reply = by.client.post("/editions", json.object().put("title", title).put("cap", cap).finish())
+fn Model.add_edition(edit self, by: Person, title: Str, cap: Int, proof_cap: Int? = none) {
+  fields = json.object().put("title", title).put("cap", cap)
+  body = if proof_cap is some(places) { fields.put("proof_cap", places) } else { fields }
+  reply = by.client.post("/editions", body.finish())
   if not by.is_done(reply, "artist", [], 201) { return }
 
   (id, entered_at) = (reply.text_at("id"), time_at(reply, "entered_at"))
-  @editions.push(Edition { id, title, artist: by.named, entered_at, cap, remaining: cap })
+  edition = Edition { id, title, artist: by.named, entered_at, cap, remaining: cap }
+  @editions.push(@capped(edition, cap, proof_cap))
   expect json.decode_strict<Edition>(reply.body) == @editions.last()
 }
 
-fn Model.set_cap(edit self, by: Person, at: Int, cap: Int) {
-  edition = copy @editions[at]
-  reply = by.client.put("/editions/{edition.id}/cap", json.object().put("cap", cap).finish())
-  is_anothers = edition.artist != by.named
-  is_cast = @pieces.any(piece => piece.edition == edition.id)
-  refusals = [
-    (is_anothers, if by.roles.has("staff") { 403 } else { 404 }),
-    (is_cast and cap > edition.cap, 409),
-    (cap < edition.total, 409),
-    (cap < edition.cap and edition.cap_lowerings.size == 10, 409),
+fn grows(was: Part?, now: Part?) -> Bool { was is some(a) and now is some(b) and b.cap > a.cap }
+
+fn Model.set_cap(edit self, by: Person, at: Int, cap: Int, proof_cap: Int? = none) {
+  was = copy @editions[at]
+  reply = helpers.set_cap(by.client, was.id, cap, proof_cap)
+  var now = @capped(was, cap, proof_cap)
+  is_lowering = @pieces.any(piece => piece.edition == was.id) and now != was
+  refusals = [(was.artist != by.named, if by.roles.has("staff") { 403 } else { 404 })]
+  would_grow = cap > was.cap or grows(was.run, now.run) or grows(was.proofs, now.proofs)
+  remainders = [some(now.remaining), now.run?.remaining, now.proofs?.remaining]
+  conflicts = [
+    (is_lowering and was.proofs is not none and proof_cap is none, "split_needed"),
+    (is_lowering and would_grow, "cap_fixed"),
+    (is_lowering and remainders.any(it => it is some(n) and n < 0), "cap_below_total"),
+    (is_lowering and was.cap_lowerings.size == 10, "too_many_lowerings"),
   ]
 
-  if not by.is_done(reply, "artist", refusals, 200) { return }
+  if not by.is_free_of(conflicts, reply, "artist", refusals, 200) { return }
 
-  @editions[at] = Edition { ..edition, cap, remaining: cap - edition.total }
-  if is_cast and cap < edition.cap {
-    when = time_at(reply, "cap_lowerings.{edition.cap_lowerings.size}.recorded.at")
-    recorded = Signed { by: by.named, at: when }
-    @editions[at].cap_lowerings.push(Lowering { from: edition.cap, to: cap, recorded })
+  if is_lowering {
+    when = time_at(reply, "cap_lowerings.{was.cap_lowerings.size}.recorded.at")
+    now.cap_lowerings.push(Lowering {
+      from: was.cap,
+      to: cap,
+      proof_cap_from: was.proofs?.cap,
+      proof_cap_to: proof_cap,
+      recorded: Signed { by: by.named, at: when },
+    })
   }
 
+  @editions[at] = now
   expect json.decode_strict<Edition>(reply.body) == @editions[at]
 }
 
@@ -221,26 +294,36 @@ table Entry    | route: Str | number_field: Str | text_field: Str | kind: Str {
   failed_proof | "failures" | "proof_number"    | "reason"        | "proof"
 }
 
-fn Model.add_piece(edit self, by: Person, at: Int, entry: Entry, number: Small?, text: Str) {
+fn Model.add_piece(edit self, by: Person, at: Int, entry: Entry, number: Int?, text: Str) {
   mold = @molds[at]
   fields = json.object().put(entry.text_field, text)
   body = if number is some(n) { fields.put(entry.number_field, n) } else { fields }
   reply = by.client.post("/molds/{mold.id}/{entry.route}", body.finish())
 
-  (borne, is_failure) = (number.map(n => Int(n)), entry.route == "failures")
-  kind = if is_failure and borne is none { "unmarked" } else { entry.kind }
-  series = @pieces.filter(piece => piece.edition == mold.edition and piece.kind == kind)
-  is_repeat = borne is not none and series.any(piece => piece.number == borne)
-  fits = is_failure or @editions[@edition_at(mold.edition)].remaining > 0
-  is_possible = mold.status == "in_use" and fits and not is_repeat
-  if not by.is_done(reply, "staff", [(not is_possible, 409)], 201) { return }
+  is_failure = entry.route == "failures"
+  kind = if is_failure and number is none { "unmarked" } else { entry.kind }
+  edition = @editions[@edition_at(mold.edition)]
+  its_part = if is_failure { none } else if kind == "proof" { edition.proofs } else { edition.run }
+  conflicts = [
+    (mold.status == "retired", "mold_retired"),
+    (mold.status == "reported_destroyed", "mold_reported_destroyed"),
+    (
+      number is not none and @series(edition.id, kind).any(it => it.number == number),
+      "number_taken",
+    ),
+    (not is_failure and edition.remaining == 0, "cap_reached"),
+    (its_part?.remaining == 0, if kind == "proof" { "proofs_full" } else { "run_full" }),
+    (its_part is some(found) and number is some(n) and n > found.highest, "number_too_high"),
+  ]
+
+  if not by.is_free_of(conflicts, reply, "staff", [], 201) { return }
 
   @pieces.push(Piece {
     id: reply.text_at("id"),
     edition: mold.edition,
     mold: mold.id,
     kind,
-    number: borne,
+    number,
     note: if is_failure { none } else { text },
     recorded: by.signed(reply),
     failure: if is_failure { by.said(text, reply, "failure") } else { none },
@@ -332,6 +415,10 @@ fn Model.take_step(edit self, step: Step, text: Str) {
   match step {
     :add_edition(by, cap) => @add_edition(@actor(by, "artist"), text, cap)
     :set_cap(by, at, cap) => @set_cap(@actor(by, "artist"), at % @editions.size, cap)
+    :add_split_edition(by, cap, proofs) =>
+      @add_edition(@actor(by, "artist"), text, cap, proofs % (cap + 1))
+    :set_split(by, at, cap, proofs) =>
+      @set_cap(@actor(by, "artist"), at % @editions.size, cap, proofs % (cap + 1))
     :add_mold(by, at, some(label)) =>
       @add_mold(@actor(by, "staff"), at % @editions.size, label.typed, label.reads_as)
     :add_mold(by, at, none) => @add_mold(@actor(by, "staff"), at % @editions.size, text, text)
@@ -507,6 +594,8 @@ test "the server agrees with plain lists about a register that has every kind of
     :set_cap(:just(:ann), 0, 3),
     :fail_later(:just(:sam), 1),
     :set_cap(:just(:ann), 0, 1),
+    :set_split(:just(:ann), 0, 1, 0),
+    :add_split_edition(:just(:bo), 3, 1),
     :report(:just(:sam), 0),
     :withdraw(:just(:dee), 0),
     :report(:just(:dee), 0),
@@ -548,4 +637,51 @@ test "the server agrees with plain lists when people change jobs and tokens" {
     :revoke_token(:dee),
     :crash,
   ])
+}
+
+// ## One edition's parts
+
+// The steps above seldom get far into one edition, so these all work on the same one.
+type Figure = Int where 1 <= it <= 8
+type Drop = Int where -1 <= it <= 2
+
+type PartStep =
+  | record(Entry, Figure?)
+  | destroy(Figure)
+  | lower(run: Drop, proofs: Drop)  // An unsplit edition is taken to have 2 places for proofs.
+  | leave_out_split(Drop)
+
+type PartSteps = List<PartStep> where it.size <= 60
+
+fn Model.take_part_step(edit self, step: PartStep) {
+  (ann, sam, edition) = (copy @people[0], copy @people[1], copy @editions[0])
+  match step {
+    :record(:cast, number) =>
+      @add_piece(sam, 0, :cast, number else edition.run?.next else 1, "Next.")
+    :record(entry, number) => @add_piece(sam, 0, entry, number, "Poured.")
+    :destroy(at) => if @pieces.size > 0 { @fail_later(sam, at % @pieces.size, "Cracked.") }
+    :lower(run, proofs) => {
+      (cap, proof_cap) = (edition.cap - run - proofs, (edition.proofs?.cap else 2) - proofs)
+      if cap >= 1 and 0 <= proof_cap <= cap { @set_cap(ann, 0, cap, proof_cap) }
+    }
+    :leave_out_split(drop) => if edition.cap > drop { @set_cap(ann, 0, edition.cap - drop) }
+  }
+
+  @recount()
+  expect json.decode_strict<Edition>(ann.client.get("/editions/{edition.id}").body) == @editions[0]
+}
+
+test "the server agrees with plain lists about an edition's parts" (
+  is_split: Bool,
+  steps: PartSteps,
+) {
+  set_time_limit(2m)
+  with_server(() => {
+    (ann, sam) = (enrolled("Ann", ["artist"]), enrolled("Sam", ["staff"]))
+    var model = Model { people: [ann, sam] }
+    model.add_edition(ann, "Heron", 8, if is_split { 3 } else { none })
+    model.add_mold(sam, 0, "Rubber", "rubber")
+    for step in steps { model.take_part_step(step) }
+    model.expect_view_of(ann)
+  })
 }
