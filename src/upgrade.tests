@@ -1,6 +1,6 @@
 // Runs the server on data that an earlier version saved.
-import server/scenarios { TestClient, as_user }
-import ./helpers { cast, refusal, registrar, try_add_mold, with_saved_data }
+import server/scenarios { TestClient, as_user, kill, start }
+import ./helpers { cast, cast_proof, refusal, registrar, set_cap, try_add_mold, with_saved_data }
 
 with scenarios
 
@@ -35,5 +35,47 @@ test "molds that were saved with one label stay separate, and that label is take
     expect refusal(cast(sam, molds.text_at("items.0.id"), 1)) == "409 mold_retired"
     expect cast(sam, molds.text_at("items.1.id"), 1).status() == 201
     expect refusal(try_add_mold(sam, edition, "Rubber A")) == "409 label_taken"
+  })
+}
+
+// The build at commit 058970c wrote these files, and the zeros after the journal were then cut off.
+// Ann's edition had a cap of 80. Sam recorded casts 1 and 88 and two proofs, and Ann then lowered
+// the cap to 12.
+const unsplit_first_file: [u8] = embed "../test/saved_unsplit/state.0"
+const unsplit_journal: [u8] = embed "../test/saved_unsplit/state.1"
+const unsplit_journal_end: [u8] = embed "../test/saved_unsplit/state.end"
+
+test "an edition that was saved before there were splits is unsplit, and may be given one" {
+  files: List<(Str, [u8])> = [
+    ("data/state.0", unsplit_first_file),
+    ("data/state.1", unsplit_journal),
+    ("data/state.end", unsplit_journal_end),
+  ]
+  with_saved_data(files, () => {
+    (ann, sam) = (sign_in(0), sign_in(1))
+    saved = ann.get("/editions")
+    expect saved.json_at("items.0").ends_with(`"total":4,"remaining":8}`)
+    expect saved.json_at("items.0.cap_lowerings.0").starts_with(`{"from":80,"to":12,"recorded":`)
+    edition = saved.text_at("items.0.id")
+    mold = sam.get("/editions/{edition}/molds").text_at("items.0.id")
+
+    expect refusal(cast(sam, mold, 88)) == "409 number_taken"
+    expect cast(sam, mold, 50).status() == 201
+    expect cast_proof(sam, mold, 7).status() == 201
+    expect refusal(cast_proof(sam, mold, 7)) == "409 number_taken"
+
+    expect refusal(set_cap(ann, edition, 12, 2)) == "409 cap_below_total"
+    split = set_cap(ann, edition, 12, 4)
+    expect split.status() == 200 and split.int_at("cap_lowerings.size") == 2
+    expect split.json_at("cap_lowerings.1")
+      .starts_with(`{"from":12,"to":12,"proof_cap_to":4,"recorded":`)
+
+    kill()
+    start([])
+    listed = ann.get("/editions")
+    expect listed.json_at("items.0") == split.body
+    expect listed.int_at("items.0.run.total") == 3 and listed.int_at("items.0.run.next") == 2
+    expect listed.int_at("items.0.proofs.total") == 3 and listed.int_at("items.0.proofs.next") == 1
+    expect refusal(cast(sam, mold, 51)) == "409 number_too_high"
   })
 }
