@@ -372,3 +372,26 @@ test "staff withdraw a report" {
   forged = report_by("dee", "torn", :withdrawn(stated(signer)))
   expect broken_rule(user, state => state.reports.put("open", forged)) == "staff withdraw a report"
 }
+
+type Fate = unissued | standing | destroyed
+
+// This has the runs of failures that generated steps seldom make.
+test "a part's highest and next numbers are right, whatever became of its first six" {
+  fates = List.filled_by(6, _ => each(Fate.all))
+  var state = sample()
+  for i, fate in fates {
+    proof = crane_piece(:numbered_proof(i + 1))
+    if fate is :standing { state.pieces.put("{i}", proof) }
+    if fate is :destroyed { state.pieces.put("{i}", proof.failed("sam")) }
+  }
+
+  numbers = List.filled_by(13, i => i + 1)
+  open = numbers.filter(number => fates.get(number - 1) != :destroyed)
+  for places in 0..=7 {
+    expect state.highest_open("crane", :proofs, places) == (open[..places].last() else 0)
+    expect state.highest_open("crane", :run, places) == places
+  }
+
+  expect state.next_number("crane", :proofs) == (fates.find(:unissued) else 6) + 1
+  expect state.next_number("crane", :run) == 2
+}
