@@ -260,6 +260,7 @@ pub fn State.record_piece(edit self, tx: Tx, id: Str, casting: Casting) -> Piece
 
   @pieces.insert(id, piece)
   proof one_piece_adds_at_most_one(old self, self, id, piece.edition)
+  proof one_piece_adds_at_most_one_to_a_part(old self, self, id, piece.edition, series)
   piece
 }
 

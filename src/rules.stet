@@ -227,6 +227,8 @@ pub State is saved_state.Stored {
       proved require if before.numbers_are_unique() { after.numbers_are_unique() }
       proof caps_are_kept(before, after)
       proved require if before.caps_hold() { after.caps_hold() }
+      proof parts_are_kept(before, after)
+      proved require if before.parts_hold() { after.parts_hold() }
       proved require if before.retirements_are_witnessed() { after.retirements_are_witnessed() }
       proved require if before.one_report_stands_per_mold() { after.one_report_stands_per_mold() }
       proved require if before.rows_belong_to_their_editions() {
@@ -241,6 +243,8 @@ pub State is saved_state.Stored {
       proved require new_molds_have_their_own_labels(before, after)
       proved require caps_over_pieces_never_rise(before, after)
       proved require caps_over_pieces_stay_shown(before, after)
+      proved require parts_over_pieces_never_grow(before, after)
+      proved require splits_over_pieces_stay_shown(before, after)
     }
   }
 

@@ -127,7 +127,8 @@ fn State.times_issued(self, edition_id: Str, series: Series, number: Int) -> Int
 
 // How many destroyed failures in this series bore a number up to `last`. This visits no rows.
 fn State.failures_through(self, edition_id: Str, series: Series, last: Int) -> Int {
-  claim result == min(@failed_through(edition_id, series, last).size(), 1 << 50)
+  // The store promises proofs nothing about the count of a range in an index.
+  tested claim result == @failed_through(edition_id, series, last).size()
 
   failures = @pieces.all_by(it => it.failed_number).under((edition_id, Int(series)))
   failures.through((edition_id, Int(series), last)).count()

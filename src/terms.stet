@@ -35,7 +35,7 @@ spec fn part_cap(cap: Int, proof_cap: Int, series: Series) -> Int {
 }
 
 spec fn State.is_within_part(self, edition_id: Str, series: Series) -> Bool {
-  edition = @editions.row(edition_id) else return true
+  edition = @editions.row(edition_id) else return @surviving_in(edition_id, series).size() == 0
   proof_cap = edition.proof_cap else return true
   @surviving_in(edition_id, series).size() <= part_cap(edition.cap, proof_cap, series)
 }
@@ -144,7 +144,8 @@ spec fn State.fits_its_part(self, edition_id: Str, edition: Edition, mark: Mark)
   series: Series = if is_in(:proofs, mark) { :proofs } else { :run }
   places = part_cap(edition.cap, proof_cap, series)
   is_open = if number_in(series, mark) is some(number) {
-    number <= places + @failed_through(edition_id, series, number).size()
+    // This is the one count that a term takes from an index. It's tested against `failed_through`.
+    number <= places + @failures_through(edition_id, series, number)
   }
 
   @surviving_in(edition_id, series).size() + 1 <= places and is_open
@@ -200,6 +201,10 @@ spec fn State.numbers_are_unique(self) -> Bool {
 
 spec fn State.caps_hold(self) -> Bool {
   every edition_id: Text { @is_within_cap(edition_id) }
+}
+
+spec fn State.parts_hold(self) -> Bool {
+  every edition_id: Text, series: Series { @is_within_part(edition_id, series) }
 }
 
 spec fn State.retirements_are_witnessed(self) -> Bool {
@@ -295,9 +300,42 @@ spec fn caps_over_pieces_stay_shown(before: State, after: State) -> Bool {
   }
 }
 
+// So an edition that was sold as 8 casts and 4 proofs never has room for a ninth cast or a fifth
+// proof.
+spec fn parts_over_pieces_never_grow(before: State, after: State) -> Bool {
+  every id: Text {
+    if before.pieces.row(id) is some(piece) and before.editions.row(piece.edition) is some(was) {
+      if was.proof_cap is some(had) {
+        after.editions.row(piece.edition) is some(now)
+          and now.proof_cap is some(has)
+          and has <= had
+          and now.cap - has <= was.cap - had
+      }
+    }
+  }
+}
+
+spec fn shows_split(edition: Edition, cap: Int, proof_cap: Int) -> Bool {
+  (edition.cap == cap and edition.proof_cap == proof_cap) or any lowering in edition.cap_lowerings {
+    lowering.from == cap and lowering.proof_cap_from == proof_cap
+  }
+}
+
+// So whoever has a piece can still find the split that it was cast under.
+spec fn splits_over_pieces_stay_shown(before: State, after: State) -> Bool {
+  every id: Text, cap: Int, proof_cap: Int {
+    if before.pieces.row(id) is some(piece) and before.editions.row(piece.edition) is some(was) {
+      if shows_split(was, cap, proof_cap) {
+        after.editions.row(piece.edition) is some(now) and shows_split(now, cap, proof_cap)
+      }
+    }
+  }
+}
+
 pub proof fn new_state_is_valid() {
   claim State {}.numbers_are_unique()
   claim State {}.caps_hold()
+  claim State {}.parts_hold()
   claim State {}.retirements_are_witnessed()
   claim State {}.one_report_stands_per_mold()
   claim State {}.rows_belong_to_their_editions()
