@@ -20,7 +20,7 @@ fn add_register(artist: TestClient, staff: TestClient) -> Register {
   _ = added_id(cast_proof(staff, mold))
   expect withdraw_report(staff, added_id(report_mold(staff, torn))).status() == 200
   report = added_id(report_mold(staff, torn))
-  Register { edition, mold, piece, report, uncast: add_edition(artist, 3) }
+  Register { edition, mold, piece, report, uncast: add_edition(artist, 3, proof_cap: 1) }
 }
 
 // Asks for each of an artist's lists a row at a time, and follows its cursor.
@@ -74,6 +74,7 @@ test "an artist can't tell what happens in another's register, even knowing its 
       :edited_rows => {
         expect set_cap(ann, anns.uncast, 1).status() == 200
         expect set_cap(ann, anns.edition, 2).status() == 200
+        expect set_cap(ann, anns.edition, 2, proof_cap: 1).status() == 200
         expect record_failure(sam, anns.piece).status() == 200
         confirm_report(wes, anns.report)
       }
@@ -83,5 +84,6 @@ test "an artist can't tell what happens in another's register, even knowing its 
     for edition in [anns.uncast, anns.edition] { expect set_cap(bo, edition, 1).status() == 404 }
     expect set_cap(bo, bos.uncast, 1).status() == 200
     expect set_cap(bo, bos.edition, 2).status() == 200
+    expect set_cap(bo, bos.edition, 2, proof_cap: 1).status() == 200
   })
 }

@@ -8,6 +8,7 @@ import web
 const registrar_token = "the-registrars-long-token"
 
 data Enrolled is Json { token: Text }
+data Caps is Json { cap: Int, proof_cap: Int? }
 pub data Added { id: Text }
 pub Added is Json
 
@@ -33,8 +34,11 @@ pub fn enroll(name: Str, role: Str) -> web.Client {
   client(client(registrar_token).post_json<Enrolled>("/people", body).token)
 }
 
-pub fn set_cap(artist: web.Client, edition: Str, cap: Int) {
-  body = json.object().put("cap", cap).finish()
+// The body that sets a cap, and a split if there is one.
+pub fn caps_json(cap: Int, proof_cap: Int?) -> Text { json.encode(Caps { cap, proof_cap }) }
+
+pub fn set_cap(artist: web.Client, edition: Str, cap: Int, proof_cap: Int? = none) {
+  body = caps_json(cap, proof_cap)
   request = web.Request { method: "PUT", body: :bytes("application/json", body) }
   _ = artist.request("/editions/{edition}/cap", request)
 }

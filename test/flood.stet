@@ -1,13 +1,15 @@
 // Has one artist store all that they can in a server with little memory, and checks that staff can
 // still record a cast.
 import exec
-import json
+import json { Json }
 import tasks
 import web
-import ./common { Added, enroll, set_cap, start }
+import ./common { Added, caps_json, enroll, set_cap, start }
 
 const senders = 32
 const longest_name = "🗿".repeat(200)
+
+data NewEdition is Json { title: Text, cap: Int, proof_cap: Int? }
 
 // Sends a write over and over until it's refused. If it's `keyed`, each has a new idempotency key,
 // and so the server stores its response too. Returns how many were done.
@@ -33,22 +35,29 @@ fn cast(staff: web.Client, mold: Str, number: Int) -> u16? {
   staff.send("/molds/{mold}/casts", request).status()
 }
 
-// Each lowering repeats the artist's name in the edition's responses.
-fn flood_server(folder: Setting, artist_name: Str, lowerings: Int) {
+// Each lowering repeats the artist's name in the edition's responses, and a split adds its parts.
+fn flood_server(
+  folder: Setting,
+  artist_name: Str,
+  lowerings: Int,
+  cap: Int = 8,
+  proof_cap: Int? = none,
+) {
   var server = start([
     exec.EnvVar { name: "STET_MEMORY", value: "96M" },
     exec.EnvVar { name: "DATA", value: folder },
   ])
 
   (artist, staff) = (enroll(artist_name, "artist"), enroll("Sam", "staff"))
-  new_edition = json.object().put("title", longest_name).put("cap", 8 + lowerings).finish()
+  new_edition = json.encode(NewEdition { title: longest_name, cap: cap + lowerings, proof_cap })
   edition = artist.post_json<Added>("/editions", new_edition).id
   mold = staff.post_json<Added>("/editions/{edition}/molds", `{"label":"Rubber"}`).id
 
   if lowerings > 0 and cast(staff, mold, 2) != 201 { panic("casting didn't begin") }
-  for cap in reverse 8..8 + lowerings { set_cap(artist, edition, cap) }
+  for lower in reverse cap..cap + lowerings { set_cap(artist, edition, lower, proof_cap) }
 
-  corrected = lowerings + flood(artist, "PUT", "/editions/{edition}/cap", `{"cap":8}`, keyed: true)
+  same_caps = caps_json(cap, proof_cap)
+  corrected = lowerings + flood(artist, "PUT", "/editions/{edition}/cap", same_caps, keyed: true)
   entered = flood(artist, "POST", "/editions", new_edition, keyed: true)
     + flood(artist, "POST", "/editions", new_edition, keyed: false)
 
@@ -61,4 +70,5 @@ fn flood_server(folder: Setting, artist_name: Str, lowerings: Int) {
 fn main() {
   flood_server("uncast", "Bo", lowerings: 0)
   flood_server("lowered", longest_name, lowerings: 10)
+  flood_server("split", longest_name, lowerings: 0, cap: 999_999_999, proof_cap: 444_444_444)
 }

@@ -41,13 +41,14 @@ fn read_pieces(artist: web.Client, edition: Str) -> List<Piece> {
   }
 }
 
-// Enters an edition with the longest title, and lowers its cap from 11 to 1, a step at a time.
+// Enters an edition with the longest title, and lowers its cap from 11 to 1, a step at a time. The
+// first step splits it.
 fn add_lowered_edition(artist: web.Client, staff: web.Client) {
   new_edition = json.object().put("title", longest_name).put("cap", 11).finish()
   edition = artist.post_json<Added>("/editions", new_edition).id
   mold = staff.post_json<Added>("/editions/{edition}/molds", `{"label":"Rubber"}`).id
   _ = staff.post_json<Added>("/molds/{mold}/proofs", `{}`)
-  for lower in reverse 1..11 { set_cap(artist, edition, lower) }
+  for lower in reverse 1..11 { set_cap(artist, edition, lower, proof_cap: 1) }
 }
 
 fn main() {
