@@ -32,6 +32,7 @@ None.
   - Any other gets 200, is listed in `cap_lowerings`, and binds at once, even if every mold is retired. A first split is one of the 10, even if the cap stays the same.
 - A new mold may follow a retired one, under a new label. The cap and the numbers belong to the edition, whichever mold is used.
 - Staff give each cast's number, in any order. They may give a proof one too, from a series of its own, so cast 1 and proof 1 may both exist. In an unsplit edition, a number may be higher than the cap.
+- A proof that was recorded with no number can't be given one later. A number in its `note` isn't issued, so `next` may offer it.
 - A part's open numbers are the lowest that no destroyed failure of its series bore, as many as it has places. So a run of 8 has 1 to 8, and gains 9 when cast 3 fails. A part with nearly 1,000,000,000 places can so show a `highest` that's over the limit on numbers, which still gets 400.
 - In a split edition, a cast or a proof that gets no other refusal, such as `number_taken` or `cap_reached`, gets the first of these that applies:
   - 409 `run_full` or `proofs_full`, if its part has no place left. Proofs with no number count.
@@ -50,4 +51,4 @@ None.
 - An edition that the caller may not see gets 404. A write that needs a role they lack gets 403.
 - Names, titles and labels have up to 200 characters, and other texts up to 4,000. Each needs a character that can be seen, so spaces, control characters and zero-width ones aren't enough. Caps and numbers run from 1 to 1,000,000,000, and a `proof_cap` from 0 to its cap.
 - An artist has at most 10,000 editions, and gets 429 after asking for 10,000 corrections of a cap in a day, whether before or after casting, and whether or not they were refused. A restart resets that count. Staff have no quota, so that no quota can keep a real cast out of the register.
-- A correction's response isn't stored if it lists lowerings and is over 2,000 bytes, which takes a long name or title. Its retry under the same `Idempotency-Key` gets 409 `already_done`, and records nothing.
+- A correction's response isn't stored if it lists lowerings and is over 2,000 bytes, which takes a long name or title, or nearly all 10 lowerings of a split edition. Its retry under the same `Idempotency-Key` gets 409 `already_done`, and records nothing.
