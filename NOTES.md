@@ -1,7 +1,7 @@
 # Notes
 
 ## Open questions for the owner
-None.
+- **What should happen to a piece that's reinstated when its place is gone?** A failure frees a place, which staff may fill or the artist may give up. The ticket on reinstating lists no refusal for that, but counting the piece again would break rules 2, 9 or 12, so it's refused. If another piece really failed, record that first, and there's room again. If none did, more pieces exist than the contract allows, and the register goes on showing one of them as destroyed.
 
 ## Rules that must always hold
 1. No number is issued twice among an edition's casts, or among its proofs, even if the piece that bore it was destroyed.
@@ -17,6 +17,8 @@ None.
 11. No mold is recorded under a label that its edition already has, whatever the status of the mold that has it. Labels are compared as names are, and shown as typed.
 12. A split edition never has more numbered casts or more proofs than that part allows. Only failures recorded as destroyed are left out.
 13. Once anything is cast, neither part of a split edition grows, and every split since then stays in the register.
+14. Only staff reinstate a piece, each under their own name.
+15. A failure that's undone stays in the register, with who recorded it and when.
 
 ## Other rules
 - There's one foundry. All staff work on every edition, and any witness may confirm any report but their own.
@@ -39,7 +41,14 @@ None.
   - 409 `number_too_high`, if its number is above its part's open numbers.
 - A failure needs no witness. So one of the staff can record any piece as destroyed, and cast another in its place. The register shows who did.
 - A failure that's destroyed at once can be recorded even when the edition or its part is full, and with any number that hasn't been issued. It uses up that number, and stops the cap from rising as any cast does.
-- A recorded piece can be marked as a failure after its mold is retired. That can't be undone.
+- A recorded piece can be marked as a failure after its mold is retired.
+- Any of the staff may reinstate a cast or a proof that's recorded as destroyed, with no witness, and whatever its mold's status. It keeps its number, even one above `highest`. It counts again, and can fail again. The request gets the first of these that applies:
+  - 409 `not_destroyed`, if the piece has no failure.
+  - 409 `unmarked_piece`, if it failed before it was stamped.
+  - 409 `too_many_reinstatements`, if it has been reinstated 3 times.
+  - 409 `cap_reached`, if its edition has no place left.
+  - 409 `run_full` or `proofs_full`, if its part has none.
+- A failure that's undone no longer opens a number. A piece that was given that number in the meantime stands.
 - A sound piece that's destroyed later, as in a fire, still counts, so there's no route for recording that.
 - Nothing is cast or entered as a new piece from a mold that's reported destroyed. So the register never learns the number of a failed cast that wasn't entered in time, and may issue it from another mold.
 - A mold has at most one pending report. Any of the staff may withdraw it, which puts the mold back in use, and it stays in the register.
