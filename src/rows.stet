@@ -95,7 +95,11 @@ pub data Piece {
   note: Words?,
   recorded: Signature,
   failure: Statement?,
+  reinstatements: List<Reinstatement> = [],  // oldest first
 } where mark is not :unmarked or failure is not none
+
+// A failure that was recorded by mistake, and the reason that was given for undoing it.
+pub data Reinstatement { failure: Statement, reason: Statement }
 
 // What staff say of a new piece.
 pub data Casting {

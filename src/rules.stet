@@ -128,14 +128,40 @@ pub State is saved_state.Stored {
     pieces_stay = pieces.all_changes(before.pieces, (_, was, now) => match (was, now) {
       (none, _) => true
       (some(_), none) => false
-      (some(earlier), some(piece)) => earlier.failure is none
-        and piece.failure is some(failure)
-        and piece == Piece { ..earlier, failure }
+      (some(earlier), some(piece)) => {
+        Piece { failure, reinstatements, .. } = piece
+        (earlier.failure is none) != (failure is none)
+          and piece == Piece { ..earlier, failure, reinstatements }
+      }
     })
 
-    kept_pieces_stay =
-      tx.keeps_rule("a piece stays as it was recorded, unless it fails", pieces_stay)
+    kept_pieces_stay = tx.keeps_rule(
+      "a piece stays as it was recorded, unless it fails or is reinstated",
+      pieces_stay,
+    )
     proved require kept_pieces_stay
+
+    undone_listed = pieces.all_changes(before.pieces, (_, was, now) => match (was, now) {
+      (_, none) => true
+      (none, some(piece)) => piece.reinstatements.is_empty()
+      (some(earlier), some(piece)) if earlier.failure is some(failure) =>
+        piece.reinstatements.last() is some(Reinstatement { reason, .. })
+          and piece.reinstatements == earlier.reinstatements + [Reinstatement { failure, reason }]
+      (some(earlier), some(piece)) => piece.reinstatements == earlier.reinstatements
+    })
+
+    kept_undone_listed =
+      tx.keeps_rule("a piece lists just the failures that were undone", undone_listed)
+    proved require kept_undone_listed
+
+    reinstated_by_staff = pieces.all_changes(before.pieces, (_, was, now) => match now {
+      some(piece) if was?.failure is not none => piece.reinstatements.last() is some(latest)
+        and before.is_signed_as(:staff, latest.reason.signed, tx)
+      else => true
+    })
+
+    kept_reinstated_by_staff = tx.keeps_rule("staff reinstate a piece", reinstated_by_staff)
+    proved require kept_reinstated_by_staff
 
     failures_by_staff = pieces.all_changes(before.pieces, (_, _, now) => match now?.failure {
       some(failure) => before.is_signed_as(:staff, failure.signed, tx)

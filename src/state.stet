@@ -9,8 +9,8 @@ import server/store
 import server/verbs
 import ./paging { Wanted }
 import ./rows {
-  Caps, Casting, Edition, Lowering, Mark, Mold, MoldStatus, Person, Piece, Report, ReportStatus,
-  Role, Series, Signature, Statement, VisibleName, VisibleWords,
+  Caps, Casting, Edition, Lowering, Mark, Mold, MoldStatus, Person, Piece, Reinstatement, Report,
+  ReportStatus, Role, Series, Signature, Statement, VisibleName, VisibleWords,
 }
 import ./visible
 

@@ -1,6 +1,6 @@
 // These tests break each rule in rules.stet on purpose. The routes never do, so nothing else would
 // notice if a rule were weakened or removed.
-import ./rows { Cap, Name, Outcome, ProofCap }
+import ./rows { Cap, Name, Number, Outcome, ProofCap }
 
 // Ann and Bo are artists, Sam is on the staff, Wes is a witness, and Dee does both of those jobs.
 fn sample() -> State {
@@ -23,6 +23,10 @@ fn sample() -> State {
   state.pieces.put("crane proof", crane_piece(:proof))
   state.pieces.put("first", piece_by("sam", :numbered(1)))
   state.pieces.put("cracked", piece_by("sam", :numbered(5)).failed("sam"))
+  state.editions.put("swan", edition_by("ann"))
+  state.molds.put("clay", Mold { ..mold_by("sam", "Clay"), edition: "swan" })
+  state.pieces.put("restored", restored_piece())
+  state.pieces.put("cracked again", twice_failed_piece())
   for id in ["torn", "cut"] { state.molds.put(id, mold_by("sam", id)) }
   state.reports.put("open", report_by("dee", "torn", :pending))
   state.reports.put("closed", report_by("sam", "cut", :confirmed(stated("wes"))))
@@ -73,6 +77,22 @@ fn piece_by(by: Str, mark: Mark) -> Piece {
 fn stated(by: Str) -> Statement { Statement { text: "I saw it.", signed: signed(by) } }
 
 fn Piece.failed(self, by: Str) -> Piece { Piece { ..self, failure: stated(by) } }
+
+// Undoes the piece's failure, and lists that as this person's doing.
+fn Piece.reinstated(self, by: Str) -> Piece {
+  failure = @failure else panic("the piece hasn't failed")
+  undone = Reinstatement { failure, reason: stated(by) }
+  Piece { ..self, failure: none, reinstatements: @reinstatements + [undone] }
+}
+
+fn once_reinstated(number: Number) -> Piece {
+  piece = Piece { ..piece_by("sam", :numbered(number)), edition: "swan", mold: "clay" }
+  piece.failed("sam").reinstated("sam")
+}
+
+// The sample has these as "restored" and "cracked again", in an edition of two.
+fn restored_piece() -> Piece { once_reinstated(1) }
+fn twice_failed_piece() -> Piece { once_reinstated(2).failed("dee") }
 
 fn report_by(by: Str, mold: Str, outcome: Outcome) -> Report {
   Report { edition: "heron", mold, account: stated(by), outcome }
@@ -262,16 +282,63 @@ test "staff record a piece, in the edition of its mold" {
   expect broken_rule("sam", state => state.pieces.put("new", stray)) == rule
 }
 
-test "a piece stays as it was recorded, unless it fails" {
-  rule = "a piece stays as it was recorded, unless it fails"
+test "a piece stays as it was recorded, unless it fails or is reinstated" {
+  rule = "a piece stays as it was recorded, unless it fails or is reinstated"
   (first, fifth) = (piece_by("sam", :numbered(1)), piece_by("sam", :numbered(5)))
   second = piece_by("sam", :numbered(2))
   expect broken_rule("dee", state => state.pieces.put("first", first.failed("dee"))) == "none"
   expect broken_rule("sam", state => state.pieces.remove(each("first", "cracked"))) == rule
   expect broken_rule("sam", state => state.pieces.put("first", each(second, second.failed("sam"))))
     == rule
-  expect broken_rule("dee", state => state.pieces.put("cracked", each(fifth, fifth.failed("dee"))))
-    == rule
+  renumbered = second.failed("sam").reinstated("dee")
+  expect broken_rule(
+    "dee",
+    state => state.pieces.put("cracked", each(renumbered, fifth.failed("dee"))),
+  ) == rule
+}
+
+test "a piece lists just the failures that were undone" {
+  (sound, failed) = (twice_failed_piece().reinstated("dee"), restored_piece().failed("dee"))
+  expect broken_rule("dee", state => state.pieces.put("cracked again", sound)) == "none"
+  expect broken_rule("dee", state => state.pieces.put("restored", failed)) == "none"
+
+  (first, second) = (sound.reinstatements[0], sound.reinstatements[1])
+  backdated = Statement {
+    ..second.failure,
+    signed: Signature { by: "dee", at: Moment.epoch() - 1h },
+  }
+
+  (id, wrong) = each(
+    ("cracked", piece_by("sam", :numbered(5))),
+    ("cracked again", Piece { ..sound, reinstatements: [first] }),
+    ("cracked again", Piece { ..sound, reinstatements: [second] }),
+    ("cracked again", Piece { ..sound, reinstatements: [second, first] }),
+    ("cracked again", Piece { ..sound, reinstatements: [first, second, second] }),
+    (
+      "cracked again",
+      Piece {
+        ..sound,
+        reinstatements: [first, Reinstatement { ..second, failure: stated("sam") }],
+      },
+    ),
+    (
+      "cracked again",
+      Piece { ..sound, reinstatements: [first, Reinstatement { ..second, failure: backdated }] },
+    ),
+    ("restored", Piece { ..failed, reinstatements: [] }),
+    ("restored", Piece { ..failed, reinstatements: [first, second] }),
+    ("new", piece_by("dee", :proof).failed("dee").reinstated("dee")),
+  )
+
+  expect broken_rule("dee", state => state.pieces.put(id, wrong))
+    == "a piece lists just the failures that were undone"
+}
+
+test "staff reinstate a piece" {
+  (user, signer) = each(("ann", "ann"), ("wes", "wes"), ("registrar", "registrar"), ("dee", "sam"))
+  forged = twice_failed_piece().reinstated(signer)
+  expect broken_rule(user, state => state.pieces.put("cracked again", forged))
+    == "staff reinstate a piece"
 }
 
 test "staff record a failure" {
@@ -298,6 +365,15 @@ test "no edition goes over its cap" {
   broken = broken_rule("sam", state => {
     state.pieces.put("second", piece_by("sam", :numbered(2)))
     state.pieces.put("third", piece_by("sam", :proof))
+  })
+
+  expect broken == "no edition goes over its cap"
+}
+
+test "a reinstated piece counts against its edition's cap" {
+  broken = broken_rule("sam", state => {
+    state.pieces.put("second", piece_by("sam", :numbered(2)))
+    state.pieces.put("cracked", piece_by("sam", :numbered(5)).failed("sam").reinstated("sam"))
   })
 
   expect broken == "no edition goes over its cap"
