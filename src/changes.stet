@@ -198,18 +198,26 @@ fn State.mold_in_use(self, id: Str) -> Mold {
 
 // ## Pieces
 
-// Fails unless a piece with this mark, whose number is new, fits in its part of a split edition.
-fn State.require_place(self, edition_id: Str, mark: Mark, places: Int) {
-  series = mark.series()
-  if @total_in(edition_id, series) >= places {
+// Fails unless one more piece in this series fits under the edition's cap, and under its part's.
+fn State.require_place(self, edition_id: Str, edition: Edition, series: Series) {
+  if @total(edition_id) >= edition.cap {
+    fail error.conflict("The edition has reached its cap of {edition.cap}.", code: "cap_reached")
+  }
+
+  if edition.caps().places(series) is some(places) and @total_in(edition_id, series) >= places {
     fail match series {
       :run => error.conflict("The run has reached its cap of {places}.", code: "run_full")
       :proofs =>
         error.conflict("The proofs have reached their cap of {places}.", code: "proofs_full")
     }
   }
+}
 
-  if mark.number() is some(number)
+// Fails if the edition is split, and this mark's number is above its part's open numbers.
+fn State.require_open_number(self, edition_id: Str, edition: Edition, mark: Mark) {
+  series = mark.series()
+  if edition.caps().places(series) is some(places)
+      and mark.number() is some(number)
       and number - @failures_through(edition_id, series, number) > places {
     highest = @highest_open(edition_id, series, places)
     fail error.conflict("The highest open number is {highest}.", code: "number_too_high")
@@ -241,12 +249,9 @@ pub fn State.record_piece(edit self, tx: Tx, id: Str, casting: Casting) -> Piece
     fail error.conflict("Number {number} has already been issued.", code: "number_taken")
   }
 
-  if casting.failure is none and @total(mold.edition) >= edition.cap {
-    fail error.conflict("The edition has reached its cap of {edition.cap}.", code: "cap_reached")
-  }
-
-  if casting.failure is none and edition.caps().places(series) is some(places) {
-    @require_place(mold.edition, casting.mark, places)
+  if casting.failure is none {
+    @require_place(mold.edition, edition, series)
+    @require_open_number(mold.edition, edition, casting.mark)
   }
 
   piece = Piece {
