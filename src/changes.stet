@@ -288,6 +288,36 @@ pub fn State.record_failure(edit self, tx: Tx, id: Str, reason: VisibleWords) ->
   piece
 }
 
+const max_reinstatements = 3
+
+// Undoes a failure that was recorded by mistake. The piece needs a place under the cap again, since
+// its own may have been filled or given up. It keeps its number, however high that is.
+pub fn State.reinstate(edit self, tx: Tx, id: Str, reason: VisibleWords) -> Piece {
+  @require_role(tx.user_id, :staff)
+  var piece = error.found(@pieces.get(id))
+  failure = piece.failure
+    else fail error.conflict("That piece isn't recorded as destroyed.", code: "not_destroyed")
+
+  if piece.mark is :unmarked {
+    fail error.conflict("That piece failed before it was stamped.", code: "unmarked_piece")
+  }
+
+  if piece.reinstatements.size >= max_reinstatements {
+    fail error.conflict(
+      "That piece has been reinstated {max_reinstatements} times.",
+      code: "too_many_reinstatements",
+    )
+  }
+
+  edition = @editions.get(piece.edition) else panic("every piece has an edition")
+  @require_place(piece.edition, edition, piece.mark.series())
+
+  piece.reinstatements.push(Reinstatement { failure, reason: statement(tx, reason) })
+  piece.failure = none
+  @pieces.put(id, piece)
+  piece
+}
+
 // ## Reports
 
 pub fn State.report_destruction(

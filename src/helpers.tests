@@ -69,8 +69,16 @@ pub fn fail_at_once(staff: TestClient, mold: Str, field: Str, number: Int) -> Re
   staff.post("/molds/{mold}/failures", body)
 }
 
-pub fn record_failure(staff: TestClient, piece: Str) -> Reply {
-  staff.post("/pieces/{piece}/failure", `{"reason":"Cracked, and melted down."}`)
+pub fn record_failure(
+  staff: TestClient,
+  piece: Str,
+  reason: Str = "Cracked, and melted down.",
+) -> Reply {
+  staff.post("/pieces/{piece}/failure", json.object().put("reason", reason).finish())
+}
+
+pub fn reinstate(staff: TestClient, piece: Str, reason: Str = "It was another piece.") -> Reply {
+  staff.post("/pieces/{piece}/reinstatement", json.object().put("reason", reason).finish())
 }
 
 pub fn report_mold(staff: TestClient, mold: Str) -> Reply {
@@ -104,6 +112,12 @@ pub fn with_foundry(cap: Int, proof_cap: Int? = none, scene: fn(Foundry)) {
     scene(Foundry { ann, sam, wes, dee, edition, mold: add_mold(sam, edition) })
   })
 }
+
+// The edition has a cap of 12, which is a run of 8 and 4 proofs.
+pub fn with_split(scene: fn(Foundry)) { with_foundry(cap: 12, proof_cap: 4, scene) }
+
+// Returns a field of the edition, as JSON.
+pub fn Foundry.shown(self, path: Str) -> Text { @ann.get("/editions/{@edition}").json_at(path) }
 
 // Returns a refusal's status and code, as in "409 name_taken".
 pub fn refusal(reply: Reply) -> Text { "{reply.status()} {reply.text_at("error")}" }

@@ -63,6 +63,7 @@ test "no route lets an artist store without limit" {
     ("/molds/:id/casts", `{"number":1}`),
     ("/molds/:id/failures", `{"reason":"Cracked."}`),
     ("/pieces/:id/failure", `{"reason":"Cracked."}`),
+    ("/pieces/:id/reinstatement", `{"reason":"A mistake."}`),
     ("/molds/:id/reports", `{"account":"Cut up."}`),
     ("/reports/:id/confirmation", `{"evidence":"I saw it."}`),
     ("/reports/:id/withdrawal", `{"reason":"A mistake."}`),

@@ -13,9 +13,12 @@ pub fn add_routes(edit router: http.Router<Text>) {
   router.write("POST /molds/:id/proofs", record_proof)
   router.write("POST /molds/:id/failures", record_failed_cast)
   router.write("POST /pieces/:id/failure", record_later_failure)
+  router.write("POST /pieces/:id/reinstatement", reinstate)
 }
 
 type Kind = numbered | proof | unmarked
+
+data ReinstatementView is Json { failure: StatementView, reason: StatementView }
 
 data PieceView is Json {
   id: Text,
@@ -26,9 +29,15 @@ data PieceView is Json {
   note: Text?,
   recorded: SignatureView,
   failure: StatementView?,
+  reinstatements: List<ReinstatementView>?,  // left out if there are none
 }
 
 fn view(state: State, id: Str, piece: Piece) -> PieceView {
+  reinstatements = piece.reinstatements.map(undone => ReinstatementView {
+    failure: statement_view(state, undone.failure),
+    reason: statement_view(state, undone.reason),
+  })
+
   PieceView {
     id,
     edition: piece.edition,
@@ -42,6 +51,7 @@ fn view(state: State, id: Str, piece: Piece) -> PieceView {
     note: piece.note,
     recorded: signature_view(state, piece.recorded),
     failure: piece.failure.map(failure => statement_view(state, failure)),
+    reinstatements: if reinstatements.is_empty() { none } else { reinstatements },
   }
 }
 
@@ -101,6 +111,15 @@ fn record_later_failure(
 ) -> Response {
   database.write(request, caller, (state, tx) => {
     piece = state.record_failure(tx, id, new.reason)
+    http.json_of(200, view(state, id, piece))
+  })
+}
+
+data NewReinstatement is Json { reason: VisibleWords }
+
+fn reinstate(caller: SignedIn<Text>, request: Request, id: Str, new: NewReinstatement) -> Response {
+  database.write(request, caller, (state, tx) => {
+    piece = state.reinstate(tx, id, new.reason)
     http.json_of(200, view(state, id, piece))
   })
 }

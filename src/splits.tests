@@ -2,17 +2,11 @@
 import tasks
 import server/scenarios { kill, start }
 import ./helpers {
-  Foundry, add_edition, add_mold, added_id, cast, cast_proof, enroll, fail_at_once, record_failure,
-  refusal, set_cap, try_add_edition, with_foundry,
+  add_edition, add_mold, added_id, cast, cast_proof, enroll, fail_at_once, record_failure, refusal,
+  set_cap, try_add_edition, with_foundry, with_split,
 }
 
 with scenarios
-
-// The edition has a cap of 12, which is a run of 8 and 4 proofs.
-fn with_split(scene: fn(Foundry)) { with_foundry(cap: 12, proof_cap: 4, scene) }
-
-// Returns a field of the edition, as JSON.
-fn Foundry.shown(self, path: Str) -> Text { @ann.get("/editions/{@edition}").json_at(path) }
 
 test "a run and its proofs each fill up" {
   with_split(it => {
