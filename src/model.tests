@@ -36,6 +36,7 @@ type Step =
   | fail_at_once(Actor, Position, Small?)
   | fail_proof_at_once(Actor, Position, Small)
   | fail_later(Actor, Position)
+  | reinstate(Actor, Position)
   | report(Actor, Position)
   | confirm(Actor, Position)
   | withdraw(Actor, Position)
@@ -77,6 +78,8 @@ data Edition is Json {
 
 data Mold is Json { id: Text, edition: Text, label: Text, status: Text, recorded: Signed }
 
+data Undone is Json { failure: Said, reason: Said }
+
 data Piece is Json {
   id: Text,
   edition: Text,
@@ -86,6 +89,7 @@ data Piece is Json {
   note: Text?,
   recorded: Signed,
   failure: Said?,
+  reinstatements: List<Undone>? = none,
 }
 
 data Report is Json {
@@ -341,6 +345,31 @@ fn Model.fail_later(edit self, by: Person, at: Int, reason: Str) {
   expect json.decode_strict<Piece>(reply.body) == piece
 }
 
+fn Model.reinstate(edit self, by: Person, at: Int, text: Str) {
+  piece = copy @pieces[at]
+  reply = by.send("/pieces/{piece.id}/reinstatement", "reason", text)
+  earlier = piece.reinstatements else []
+  edition = @editions[@edition_at(piece.edition)]
+  conflicts = [
+    (piece.failure is none, "not_destroyed"),
+    (piece.kind == "unmarked", "unmarked_piece"),
+    (earlier.size == 3, "too_many_reinstatements"),
+    (edition.remaining == 0, "cap_reached"),
+    (piece.kind == "numbered" and edition.run?.remaining == 0, "run_full"),
+    (piece.kind == "proof" and edition.proofs?.remaining == 0, "proofs_full"),
+  ]
+
+  if not by.is_free_of(conflicts, reply, "staff", [], 200) { return }
+
+  undone = Undone {
+    failure: piece.failure else panic("a sound piece was reinstated"),
+    reason: by.said(text, reply, "reinstatements.{earlier.size}.reason"),
+  }
+
+  @pieces[at] = Piece { ..piece, failure: none, reinstatements: earlier + [undone] }
+  expect json.decode_strict<Piece>(reply.body) == @pieces[at]
+}
+
 fn Model.report(edit self, by: Person, at: Int, account: Str) {
   mold = @molds[at]
   reply = by.send("/molds/{mold.id}/reports", "account", account)
@@ -431,6 +460,9 @@ fn Model.take_step(edit self, step: Step, text: Str) {
       @add_piece(@actor(by, "staff"), at % @molds.size, :failed_proof, number, text)
     :fail_later(by, at) => if @pieces.size > 0 {
       @fail_later(@actor(by, "staff"), at % @pieces.size, text)
+    }
+    :reinstate(by, at) => if @pieces.size > 0 {
+      @reinstate(@actor(by, "staff"), at % @pieces.size, text)
     }
     :report(by, at) => @report(@actor(by, "staff"), at % @molds.size, text)
     :confirm(by, at) => if @reports.size > 0 {
@@ -586,7 +618,13 @@ test "the server agrees with plain lists about a register that has every kind of
     :fail_proof_at_once(:just(:sam), 0, 2),
     :proof(:just(:dee), 1, 2),
     :proof(:just(:dee), 3, 2),
+    :fail_later(:just(:sam), 0),
+    :reinstate(:just(:dee), 0),
+    :reinstate(:just(:sam), 2),
+    :reinstate(:just(:sam), 4),
     :fail_later(:just(:dee), 0),
+    :reinstate(:just(:sam), 3),
+    :fail_later(:just(:dee), 2),
     :cast(:just(:sam), 1, 3),
     :set_cap(:just(:ann), 0, 1),
     :set_cap(:just(:ann), 0, 2),
@@ -648,6 +686,7 @@ type Drop = Int where -1 <= it <= 2
 type PartStep =
   | record(Entry, Figure?)
   | destroy(Figure)
+  | reinstate(Figure)               // This counts round the destroyed pieces alone.
   | lower(run: Drop, proofs: Drop)  // An unsplit edition is taken to have 2 places for proofs.
   | leave_out_split(Drop)
 
@@ -660,6 +699,12 @@ fn Model.take_part_step(edit self, step: PartStep) {
       @add_piece(sam, 0, :cast, number else edition.run?.next else 1, "Next.")
     :record(entry, number) => @add_piece(sam, 0, entry, number, "Poured.")
     :destroy(at) => if @pieces.size > 0 { @fail_later(sam, at % @pieces.size, "Cracked.") }
+    :reinstate(at) => {
+      destroyed = List.filled_by(@pieces.size, i => i).filter(i => @pieces[i].failure is not none)
+      if destroyed.size > 0 {
+        @reinstate(sam, destroyed[at % destroyed.size], "It was sound.")
+      }
+    }
     :lower(run, proofs) => {
       (cap, proof_cap) = (edition.cap - run - proofs, (edition.proofs?.cap else 2) - proofs)
       if cap >= 1 and 0 <= proof_cap <= cap { @set_cap(ann, 0, cap, proof_cap) }

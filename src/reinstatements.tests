@@ -3,7 +3,7 @@ import tasks
 import server/scenarios { Reply, kill, start, wait }
 import ./helpers {
   Foundry, added_id, cast, cast_proof, enroll, fail_at_once, record_failure, refusal, reinstate,
-  with_foundry, with_split,
+  set_cap, with_foundry, with_split,
 }
 
 with scenarios
@@ -163,5 +163,72 @@ test "a piece isn't reinstated into a full part, though the edition has room" {
     expect record_failure(it.sam, second).status() == 200
     expect refusal(reinstate(it.sam, proof)) == "409 proofs_full"
     expect reinstate(it.sam, first).status() == 200
+  })
+}
+
+test "a piece isn't reinstated into a place that the artist gave up" {
+  (cap, proof_cap, code) = each((1, none, "cap_reached"), (3, some(2), "run_full"))
+  with_foundry(cap: 3, it => {
+    mistaken = it.failed_cast(1)
+    _ = added_id(cast(it.sam, it.mold, 2))
+    expect set_cap(it.ann, it.edition, cap, proof_cap).status() == 200
+    expect refusal(reinstate(it.sam, mistaken)) == "409 {code}"
+  })
+}
+
+test "a piece that could never be reinstated is told why, even in a full edition" {
+  with_foundry(cap: 1, it => {
+    worn = it.failed_cast(1)
+    for _ in 0..3 {
+      expect reinstate(it.sam, worn).status() == 200
+      expect record_failure(it.sam, worn).status() == 200
+    }
+
+    unmarked = added_id(it.sam.post("/molds/{it.mold}/failures", `{"reason":"Short pour."}`))
+    sound = added_id(cast(it.sam, it.mold, 2))
+    expect refusal(reinstate(it.sam, sound)) == "409 not_destroyed"
+    expect refusal(reinstate(it.sam, unmarked)) == "409 unmarked_piece"
+    expect refusal(reinstate(it.sam, worn)) == "409 too_many_reinstatements"
+  })
+}
+
+test "a cast stands when the failure that opened its number is undone" {
+  with_split(it => {
+    mistaken = it.failed_cast(1)
+    ninth = cast(it.sam, it.mold, 9)
+    expect reinstate(it.sam, mistaken).status() == 200
+    expect it.pieces().json_at("items.1") == ninth.body
+    expect it.shown("run") == `{"cap":8,"total":2,"remaining":6,"highest":8,"next":2}`
+  })
+}
+
+type Rival = new_cast | other_reinstatement | lowering
+
+test "when a reinstatement races for the last place, only one request gets it" {
+  rival = each(Rival.all)
+  with_foundry(cap: 2, it => {
+    (first, second) = (it.failed_cast(1), it.failed_cast(2))
+    _ = added_id(cast(it.sam, it.mold, 3))
+    (reinstated, other) = simulate(
+      only: [],
+      () => tasks.all(
+        () => reinstate(it.sam, first),
+        () => match rival {
+          :new_cast => cast(it.dee, it.mold, 4)
+          :other_reinstatement => reinstate(it.dee, second)
+          :lowering => set_cap(it.ann, it.edition, 1)
+        },
+      ),
+    )
+
+    if reinstated.status() == 200 {
+      expect refusal(other)
+        == if rival is :lowering { "409 cap_below_total" } else { "409 cap_reached" }
+    } else {
+      expect refusal(reinstated) == "409 cap_reached"
+      expect other.status() == if rival is :new_cast { 201 } else { 200 }
+    }
+
+    expect it.shown("remaining") == "0"
   })
 }
