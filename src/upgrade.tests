@@ -1,6 +1,8 @@
 // Runs the server on data that an earlier version saved.
 import server/scenarios { TestClient, as_user, kill, start }
-import ./helpers { cast, cast_proof, refusal, registrar, set_cap, try_add_mold, with_saved_data }
+import ./helpers {
+  cast, cast_proof, refusal, registrar, reinstate, set_cap, try_add_mold, with_saved_data,
+}
 
 with scenarios
 
@@ -77,5 +79,38 @@ test "an edition that was saved before there were splits is unsplit, and may be 
     expect listed.int_at("items.0.run.total") == 3 and listed.int_at("items.0.run.next") == 2
     expect listed.int_at("items.0.proofs.total") == 3 and listed.int_at("items.0.proofs.next") == 1
     expect refusal(cast(sam, mold, 51)) == "409 number_too_high"
+  })
+}
+
+// The build at commit 0dc26c8 wrote these files, and the zeros after the journal were then cut off.
+// Ann's edition has a cap of 12, with 4 places for proofs. Sam recorded cast 1 and then its
+// failure, and its mold was retired.
+const failure_first_file: [u8] = embed "../test/saved_failure/state.0"
+const failure_journal: [u8] = embed "../test/saved_failure/state.1"
+const failure_journal_end: [u8] = embed "../test/saved_failure/state.end"
+
+test "a failure that was saved before there were reinstatements is undone, and its mold stays retired" {
+  files: List<(Str, [u8])> = [
+    ("data/state.0", failure_first_file),
+    ("data/state.1", failure_journal),
+    ("data/state.end", failure_journal_end),
+  ]
+  with_saved_data(files, () => {
+    sam = sign_in(1)
+    edition = "/editions/{sam.get("/editions").text_at("items.0.id")}"
+    saved = sam.get("{edition}/pieces")
+    expect saved.text_at("items.0.failure.text") == "Cracked."
+      and not saved.contains("reinstatements")
+
+    sound = reinstate(sam, saved.text_at("items.0.id"))
+    expect sound.status() == 200
+    expect sound.json_at("reinstatements.0.failure") == saved.json_at("items.0.failure")
+
+    kill()
+    start([])
+    expect sam.get("{edition}/pieces").json_at("items.0") == sound.body
+    expect sam.get(edition).int_at("total") == 1
+    expect sam.get("{edition}/molds").text_at("items.0.status") == "retired"
+    expect refusal(cast(sam, sound.text_at("mold"), 2)) == "409 mold_retired"
   })
 }

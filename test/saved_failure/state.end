@@ -1,0 +1,2 @@
+
+956901908 4188 14 2 2291
