@@ -45,6 +45,7 @@ test "other texts have 1 to 4,000 characters" {
     _ = send_longest(it.sam, "{mold}/proofs", "note", 4_000)
     _ = send_longest(it.sam, "{mold}/failures", "reason", 4_000)
     _ = send_longest(it.sam, "/pieces/{piece}/failure", "reason", 4_000)
+    _ = send_longest(it.sam, "/pieces/{piece}/reinstatement", "reason", 4_000)
 
     mistaken = added_id(send_longest(it.sam, "{mold}/reports", "account", 4_000))
     _ = send_longest(it.sam, "/reports/{mistaken}/withdrawal", "reason", 4_000)

@@ -4,8 +4,8 @@ import server/access_test { Customer }
 import server/request_search
 import server/scenarios { TestClient, run_command, served_routes, wait }
 import ./helpers {
-  add_edition, add_mold, added_id, cast, confirm_report, enroll, record_failure, registrar, set_cap,
-  with_server, withdraw_report,
+  add_edition, add_mold, added_id, cast, confirm_report, enroll, record_failure, registrar,
+  reinstate, set_cap, with_server, withdraw_report,
 }
 
 with scenarios
@@ -24,7 +24,9 @@ fn set_up_artist(name: Str) -> Customer {
   edition = add_edition(artist, 3)
   molds = List.filled_by(3, i => add_mold(founder, edition, "mold {i} made for {name}"))
   expect record_failure(founder, added_id(cast(founder, molds[0], 1))).status() == 200
-  _ = add_named(founder, "/molds/{molds[0]}/proofs", "note", name)
+  proof = add_named(founder, "/molds/{molds[0]}/proofs", "note", name)
+  expect record_failure(founder, proof).status() == 200
+  expect reinstate(founder, proof, "made for {name}").status() == 200
   expect set_cap(artist, edition, 2).status() == 200
 
   mistaken = add_named(founder, "/molds/{molds[1]}/reports", "account", name)

@@ -4,7 +4,7 @@ import server/scenarios { TestClient, anonymous }
 import server/two_worlds
 import ./helpers {
   add_edition, add_mold, added_id, cast, cast_proof, confirm_report, enroll, record_failure,
-  report_mold, set_cap, with_server, withdraw_report,
+  reinstate, report_mold, set_cap, with_server, withdraw_report,
 }
 
 with scenarios
@@ -75,6 +75,8 @@ test "an artist can't tell what happens in another's register, even knowing its 
         expect set_cap(ann, anns.uncast, 1).status() == 200
         expect set_cap(ann, anns.edition, 2).status() == 200
         expect set_cap(ann, anns.edition, 2, proof_cap: 1).status() == 200
+        expect record_failure(sam, anns.piece).status() == 200
+        expect reinstate(sam, anns.piece).status() == 200
         expect record_failure(sam, anns.piece).status() == 200
         confirm_report(wes, anns.report)
       }

@@ -1,0 +1,65 @@
+// Gives a full page of pieces the longest history that the limits allow, and reads it back after a
+// kill.
+import exec
+import json { Json }
+import tasks
+import web
+import ./common { Added, enroll, start }
+
+const pieces = 200
+const longest_name = "🗿".repeat(200)
+
+// The first takes the most memory, and the second grows the most when it's written as JSON.
+const longest_texts: List<Text> = ["🗿".repeat(4_000), "x" + "\u{1}".repeat(3_999)]
+
+data Said is Json { text: Text }
+data Undone is Json { failure: Said, reason: Said }
+data Piece is Json { note: Text, failure: Said?, reinstatements: List<Undone> = [] }
+data Page is Json { items: List<Piece>, next: Text? }
+
+// Records a proof that fails four times, and is reinstated three.
+fn add_piece(staff: web.Client, mold: Str, text: Str) {
+  proof = json.object().put("note", text).finish()
+  piece = staff.post_json<Added>("/molds/{mold}/proofs", proof).id
+  reason = json.object().put("reason", text).finish()
+  _ = staff.post_json<Added>("/pieces/{piece}/failure", reason)
+  for _ in 0..3 {
+    _ = staff.post_json<Added>("/pieces/{piece}/reinstatement", reason)
+    _ = staff.post_json<Added>("/pieces/{piece}/failure", reason)
+  }
+}
+
+// Returns the edition's id.
+fn add_edition(artist: web.Client, staff: web.Client, text: Str) -> Text {
+  new_edition = json.object().put("title", "Heron").put("cap", pieces).finish()
+  edition = artist.post_json<Added>("/editions", new_edition).id
+  mold = staff.post_json<Added>("/editions/{edition}/molds", `{"label":"Rubber"}`).id
+  _ = tasks.map_index(pieces, max_tasks: 32, _ => add_piece(staff, mold, text))
+  edition
+}
+
+fn check_pieces(artist: web.Client, edition: Str, text: Str) {
+  said = Said { text }
+  undone = Undone { failure: said, reason: said }
+  expected = Piece { note: text, failure: said, reinstatements: [undone, undone, undone] }
+  var count = 0, cursor = ""
+  loop {
+    page = artist.get_json<Page>("/editions/{edition}/pieces?limit=200&from={cursor}")
+    if page.items.any(piece => piece != expected) { panic("a piece's history was changed") }
+    count += page.items.size
+    cursor = page.next else break
+  }
+
+  if count != pieces { panic("a piece was lost") }
+}
+
+fn main() {
+  var server = start()
+  (artist, staff) = (enroll("Ann", "artist"), enroll(longest_name, "staff"))
+  editions = longest_texts.map(text => add_edition(artist, staff, text))
+
+  _ = exec.stop(server, :kill, 0s)
+  server = start()
+  for at, text in longest_texts { check_pieces(artist, editions[at], text) }
+  _ = exec.stop(server, :kill, 0s)
+}
