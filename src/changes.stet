@@ -293,6 +293,14 @@ const max_reinstatements = 3
 // Undoes a failure that was recorded by mistake. The piece needs a place under the cap again, since
 // its own may have been filled or given up. It keeps its number, however high that is.
 pub fn State.reinstate(edit self, tx: Tx, id: Str, reason: VisibleWords) -> Piece {
+  claim succeeds == (old self).may_reinstate(tx.user_id, id)
+  claim @pieces.differs_only_at(old @pieces, id)
+  claim identical(self, State { ..old self, pieces: @pieces })
+  claim if succeeds { @pieces.row(id) == result and result.failure is none }
+  claim if succeeds { result.reinstatements.last()?.reason.text == reason }
+  claim if succeeds { @is_within_cap(result.edition) }
+  claim if succeeds { @is_within_part(result.edition, result.mark.series()) }
+
   @require_role(tx.user_id, :staff)
   var piece = error.found(@pieces.get(id))
   failure = piece.failure
@@ -315,6 +323,8 @@ pub fn State.reinstate(edit self, tx: Tx, id: Str, reason: VisibleWords) -> Piec
   piece.reinstatements.push(Reinstatement { failure, reason: statement(tx, reason) })
   piece.failure = none
   @pieces.put(id, piece)
+  proof one_piece_adds_at_most_one(old self, self, id, piece.edition)
+  proof one_piece_adds_at_most_one_to_a_part(old self, self, id, piece.edition, piece.mark.series())
   piece
 }
 

@@ -49,6 +49,7 @@ pub type Edit =
   | add_mold(VisibleName)
   | record_piece(Casting)
   | record_failure(VisibleWords)
+  | reinstate(VisibleWords)
   | report(VisibleWords)
   | confirm(VisibleWords)
   | withdraw(VisibleWords)
@@ -60,6 +61,7 @@ fn State.refusal_of_edit(edit self, tx: Tx, asked: Edit, id: Str, new_id: Str) -
       :add_mold(label) => _ = @add_mold(tx, new_id, id, label)
       :record_piece(casting) => _ = @record_piece(tx, new_id, casting)
       :record_failure(reason) => _ = @record_failure(tx, id, reason)
+      :reinstate(reason) => _ = @reinstate(tx, id, reason)
       :report(account) => _ = @report_destruction(tx, new_id, id, account)
       :confirm(evidence) => _ = @confirm_destruction(tx, id, evidence)
       :withdraw(reason) => _ = @withdraw_report(tx, id, reason)

@@ -271,6 +271,8 @@ pub State is saved_state.Stored {
       proved require caps_over_pieces_stay_shown(before, after)
       proved require parts_over_pieces_never_grow(before, after)
       proved require splits_over_pieces_stay_shown(before, after)
+      proved require failures_stay_shown(before, after)
+      proved require only_staff_bring_pieces_back(before, after, tx.user_id)
     }
   }
 

@@ -171,6 +171,22 @@ spec fn State.may_record_failure(self, person_id: Str, piece_id: Str) -> Bool {
   @works_as(person_id, :staff) and piece.failure is none
 }
 
+spec fn State.may_reinstate(self, person_id: Str, piece_id: Str) -> Bool {
+  piece = @pieces.row(piece_id) else return false
+  edition = @editions.row(piece.edition) else return false
+  series: Series = if is_in(:proofs, piece.mark) { :proofs } else { :run }
+  has_place = @surviving(piece.edition).size() + 1 <= edition.cap
+    and if edition.proof_cap is some(proof_cap) {
+      @surviving_in(piece.edition, series).size() + 1 <= part_cap(edition.cap, proof_cap, series)
+    }
+
+  @works_as(person_id, :staff)
+    and piece.failure is not none
+    and piece.mark is not :unmarked
+    and piece.reinstatements.size < 3
+    and has_place
+}
+
 spec fn State.may_report(self, person_id: Str, mold_id: Str) -> Bool {
   @works_as(person_id, :staff) and @is_in_use(mold_id)
 }
@@ -247,6 +263,11 @@ spec fn State.entries_name_enrolled_people(self) -> Bool {
       and (if @molds.row(id) is some(mold) { @is_enrolled(mold.recorded.by) })
       and (if @pieces.row(id) is some(piece) { @is_enrolled(piece.recorded.by) })
       and (if @pieces.row(id)?.failure is some(failure) { @is_enrolled(failure.signed.by) })
+      and (if @pieces.row(id) is some(piece) {
+        every undone in piece.reinstatements {
+          @is_enrolled(undone.failure.signed.by) and @is_enrolled(undone.reason.signed.by)
+        }
+      })
       and (if @reports.row(id) is some(report) { @is_enrolled(report.account.signed.by) })
       and (if @reports.row(id)?.outcome is some(:confirmed(closing) | :withdrawn(closing)) {
         @is_enrolled(closing.signed.by)
@@ -328,6 +349,32 @@ spec fn splits_over_pieces_stay_shown(before: State, after: State) -> Bool {
       if shows_split(was, cap, proof_cap) {
         after.editions.row(piece.edition) is some(now) and shows_split(now, cap, proof_cap)
       }
+    }
+  }
+}
+
+spec fn shows_failure(piece: Piece, failure: Statement) -> Bool {
+  piece.failure == failure or any undone in piece.reinstatements { undone.failure == failure }
+}
+
+// So nobody can hide that a piece was once said to be destroyed, or who said so and when.
+spec fn failures_stay_shown(before: State, after: State) -> Bool {
+  every id: Text, failure: Statement {
+    if before.pieces.row(id) is some(was) and shows_failure(was, failure) {
+      after.pieces.row(id) is some(now) and shows_failure(now, failure)
+    }
+  }
+}
+
+// So a piece that was written off can't come back without one of the staff answering for it.
+spec fn only_staff_bring_pieces_back(before: State, after: State, person_id: Str) -> Bool {
+  every id: Text {
+    if before.pieces.row(id)?.failure is some(failure) and after.pieces.row(id) is some(now) {
+      now.failure == failure
+        or (before.works_as(person_id, :staff)
+          and now.reinstatements.last() is some(latest)
+          and latest.failure == failure
+          and latest.reason.signed.by == person_id)
     }
   }
 }
