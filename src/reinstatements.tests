@@ -137,6 +137,21 @@ test "of twenty requests at once, one reinstates a piece" {
   })
 }
 
+// This is short enough to be tried in many more orders.
+test "when two of the staff reinstate a piece at once, it names just the one who got 200" {
+  with_split(it => {
+    (piece, staff) = (it.failed_cast(1), [it.sam, it.dee])
+    statuses =
+      simulate(only: [], () => tasks.map_index(2, i => reinstate(staff[i], piece).status()))
+    expect statuses.sorted() == [200, 409]
+
+    pieces = it.pieces()
+    expect pieces.int_at("items.0.reinstatements.size") == 1
+    expect pieces.text_at("items.0.reinstatements.0.reason.by.name")
+      == if statuses[0] == 200 { "Sam" } else { "Dee" }
+  })
+}
+
 // ## When a piece's place is gone
 
 test "a piece whose place was filled isn't reinstated until there's room" {
