@@ -33,3 +33,32 @@ README.md or NOTES.md names each of these gaps. I tried them, and each could hur
 5. **The registrar can confirm a report as any witness,** by making them a new token. The register then shows the witness's name and nothing else.
 6. **Spellings that a reader takes for one are different names and labels.** Both of each pair got 201: `O'Neil` and `O’Neil`, which a phone's keyboard may swap, `M1` and `Ｍ１`, and `Νίκος` and `ΝΙΚΟΣ` (Greek capitals drop the accent). And if the first version saved two molds under one label, one can still be cast from after the other is retired.
 7. **A journal that's cut short after a kill opens with only a line in the log.** Cut in half, it showed 3 casts of 20, so the other numbers were free again. After a clean stop, the server refuses to start on such a file.
+
+## 2027-01-06, a second review, of 7447d4d
+No new bug. The code hasn't changed since the review above, so its two bugs and seven gaps stand.
+
+### What I tried
+All of it was against the built server, in places that the review above left out.
+- Kills and clean stops under load, kills in the middle of a rewrite of the journal, failed syncs, and a file that can't grow. Nothing that was acknowledged was lost, and no retry recorded a piece twice.
+- Kills during the first start on data from before splits, and then retries and cursors from that version.
+- A 96 MB server full of pieces, and restarting it. A restored copy of the data, a missing state.repeats, `DATA_THERE` with an empty folder, and `HOSTS`.
+- Lists of 20,000 people, molds and reports. Paging through the pending ones while confirmations raced withdrawals for 4,000 of them.
+- Races to replace a token, and a token or a role that's taken away halfway through a body. Wrong tokens in bulk, which locked nobody out and kept no replaced token out of the log.
+- Odd methods, paths and headers, a body that's cut off, empty and 28 KB idempotency keys, names in more scripts, and the README's example.
+
+I didn't try a change of clock, or the toolchain's own backups, whose page (`stet doc BACKUPS`) isn't in this copy.
+
+### For the owner to decide
+Each of these follows from what README.md or NOTES.md says. I tried them, and each could hurt someone.
+1. **Restoring a backup brings back a revoked token and a higher cap.** After a copy of the data was taken, Tia's token was revoked and Ann lowered her cap from 8 to 2, which filled the edition. Once the copy was restored, Tia recorded a third piece, and got 201. README.md says to enter lost casts and retirements again, but not revocations, roles, lowerings, failures or reinstatements.
+2. **A witness can't tell two artists' molds apart, and a confirmation is final.** Ann and Bea each have an edition `Untitled` with a `Mold 1`, and Sam reports both as "Cut up." The pending reports differ only in their ids and times, since neither names the artist, and Wes gets 404 for the edition. If he confirms the wrong one, it's retired on evidence about another mold.
+3. **A mistyped number can only be put right by a false entry.** In a run of 8, Sam enters cast 1 as 7. The only way to stop that counting is to record it as destroyed. The real cast 7 then gets 409 `number_taken`, and cast 9 gets 201.
+4. **A mistyped cap can cost an artist their edition.** With a cap of 80 and one cast, Ann sends 7 for 70. That gets 200, and 70 then gets 409 `cap_fixed`. Likewise, a cap of 1 that was meant to be 10 can't be raised once staff have recorded a single unstamped failure.
+5. **Leaving out `proof_cap` removes the split, with no trace.** Before casting, Ann sends `{"cap": 12}` for an edition of 8 casts and 4 proofs. Casts 1 to 9 then get 201, and putting the split back gets 409 `cap_below_total`.
+6. **A sound cast that's entered too late is never counted.** With a cap of 2 and cast 1 recorded, the mold is retired before its cast 2 is entered, which then gets 409 `mold_retired`. Cast 2 from a new mold gets 201, so three pieces exist and `total` is 2. NOTES.md only names the case of a failed cast (gap 3 above).
+7. **Entering an edition again starts its cap, numbers and molds afresh.** `Heron` was full at a cap of 1, and its mold `Rubber A` was retired. A second `Heron` of Ann's took the mold `Rubber A` and cast 1, each with 201.
+
+### Smaller things
+- NOTES.md says that staff have no quota, but the server library gives each caller 100,000 idempotency keys a day. Past that, Sam's cast got 429 with a key, and 201 without one.
+- With a `REGISTRAR_TOKEN` that ends in a newline or a space, the server starts, and the registrar gets 401.
+- A few more characters make a new name (gap 6 above): a non-breaking hyphen in `Jo-Ann`, the blanks U+1D159 and U+16FE4, and `maS` after U+202E, which reverses it.
