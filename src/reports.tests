@@ -1,3 +1,4 @@
+import json
 import tasks
 import server/scenarios
 import ./helpers {
@@ -72,7 +73,10 @@ test "only staff report, and only a witness with evidence confirms" {
 test "a mold isn't retired on evidence that can't be seen" {
   with_foundry(cap: 8, it => {
     path = "/reports/{added_id(report_mold(it.sam, it.mold))}/confirmation"
-    expect it.wes.post(path, `{"evidence":"\u200b"}`).status() == 400
+    for evidence in ["\u{200b}", "\u{1d159}", "\u{16fe4}"] {
+      expect it.wes.post(path, json.object().put("evidence", evidence).finish()).status() == 400
+    }
+
     expect it.mold_status() == "reported_destroyed"
   })
 }

@@ -1,7 +1,8 @@
 // Runs the server on data that an earlier version saved.
 import server/scenarios { TestClient, as_user, kill, start }
 import ./helpers {
-  cast, cast_proof, refusal, registrar, reinstate, set_cap, try_add_mold, with_saved_data,
+  cast, cast_proof, refusal, registrar, reinstate, set_cap, try_add_mold, try_enroll,
+  with_saved_data,
 }
 
 with scenarios
@@ -112,5 +113,48 @@ test "a failure that was saved before there were reinstatements is undone, and i
     expect sam.get(edition).int_at("total") == 1
     expect sam.get("{edition}/molds").text_at("items.0.status") == "retired"
     expect refusal(cast(sam, sound.text_at("mold"), 2)) == "409 mold_retired"
+  })
+}
+
+// The build at commit 0557ece wrote these files, and the zeros after the journal were then cut off.
+// O'Neil and O’Neil are on the staff. Ann's edition has a cap of 5, and the molds "Kalıp 1" and
+// "KALIP 1". Wes retired the first, with only U+1D159 as evidence.
+const spellings_first_file: [u8] = embed "../test/saved_spellings/state.0"
+const spellings_journal: [u8] = embed "../test/saved_spellings/state.1"
+const spellings_journal_end: [u8] = embed "../test/saved_spellings/state.end"
+
+fn holder_of(token: Str) -> TestClient {
+  as_user(token).with_header("authorization", "Bearer {token}")
+}
+
+test "people and molds that were saved under spellings that now match stay separate, and work" {
+  files: List<(Str, [u8])> = [
+    ("data/state.0", spellings_first_file),
+    ("data/state.1", spellings_journal),
+    ("data/state.end", spellings_journal_end),
+  ]
+  with_saved_data(files, () => {
+    straight = holder_of("9d61246636affe7562a4b079911e7866")
+    curly = holder_of("4ec634970601908101e3fa3fc4c1c079")
+    expect straight.get("/me").text_at("name") == "O'Neil"
+    expect curly.get("/me").text_at("name") == "O’Neil"
+
+    edition = curly.get("/editions").text_at("items.0.id")
+    molds = curly.get("/editions/{edition}/molds")
+    expect molds.text_at("items.0.label") == "Kalıp 1"
+    expect molds.text_at("items.1.label") == "KALIP 1"
+    reports = curly.get("/editions/{edition}/reports")
+    expect reports.text_at("items.0.evidence.text") == "\u{1d159}"
+
+    expect refusal(cast(straight, molds.text_at("items.0.id"), 1)) == "409 mold_retired"
+    expect cast(straight, molds.text_at("items.1.id"), 1).status() == 201
+    expect cast(curly, molds.text_at("items.1.id"), 2).text_at("recorded.by.name") == "O’Neil"
+    expect sign_in(2).get("/me").text_at("name") == "O’Neil"
+
+    for name in ["o'neil", "O\u{2bc}Neil"] {
+      expect refusal(try_enroll(name, [])) == "409 name_taken"
+    }
+
+    expect refusal(try_add_mold(curly, edition, "KALİP 1")) == "409 label_taken"
   })
 }

@@ -1,0 +1,2 @@
+
+218899693 4103 13 2 2357
