@@ -1,10 +1,25 @@
 // Enters two names or two labels that are typed in generated ways. The second has to be refused
-// exactly when a reader would see the same words in both, apart from case.
+// exactly when both have the same words, by the rules for spellings in NOTES.md.
+import unicode
 
-table Letter | lower: Str | upper: Str | decomposed: Str {
-  e          | "e"        | "E"        | "e"
-  e_acute    | "é"        | "É"        | "e\u{301}"
-  heron      | "鷺"       | "鷺"       | "鷺"
+// Each row is one letter, with the ways to type it. No two rows count as the same.
+table Letter | spellings: Str {
+  e          | "e E ｅ Ｅ"
+  e_acute    | "é É e\u{301} Ｅ\u{301}"
+  e_dot      | "ė Ė e\u{307}"
+  i          | "i ı I İ ｉ Ｉ I\u{307} i\u{307} ı\u{307} I\u{200b}\u{307}"
+  i_acute    | "í Í ı\u{301} İ\u{301}"
+  i_low_dot  | "ị Ị ı\u{323} İ\u{323}"
+  alpha      | "α Α ά Ά α\u{301} ἀ Ἆ ᾶ α\u{16fe4}\u{301}"
+  upsilon    | "υ Υ ύ ϋ Ϋ ΰ"
+  sigma      | "σ ς Σ"
+  cyrillic_i | "и И"
+  short_i    | "й Й и\u{306}"
+  one        | "1 １"
+  raised_one | "¹"
+  apostrophe | "' \u{2018} \u{2019} \u{2bc} \u{ff07}"
+  hyphen     | "- \u{2010} \u{2011} \u{2012} \u{2013} \u{2014} \u{2015} \u{2212} \u{ff0d}"
+  heron      | "鷺"
 }
 
 table Gap     | text: Str {
@@ -26,23 +41,21 @@ table Unseen       | text: Str {
   soft_hyphen      | "\u{ad}"
   direction_mark   | "\u{200e}"
   control          | "\u{1}"
+  null_notehead    | "\u{1d159}"
+  khitan_filler    | "\u{16fe4}"
 }
 
 // What a reader sees, which is three letters in one to three words.
 data Seen { letters: [Letter; 3], ends_word: [Bool; 2] }
 
-type Form = lower | upper | decomposed
+type Form = Int where 0 <= it <= 9  // This counts round a letter's spellings.
 data Typing { forms: [Form; 3], unseen: [Unseen; 3], gaps: [Gap; 2], before: Gap?, after: Gap? }
 
 fn typed(seen: Seen, typing: Typing) -> Text {
   var name = "{typing.before?.text else ""}"
   for i, letter in seen.letters {
-    name.add(match typing.forms[i] {
-      :lower => letter.lower
-      :upper => letter.upper
-      :decomposed => letter.decomposed
-    })
-
+    spellings = letter.spellings.words().list()
+    name.add(spellings[typing.forms[i] % spellings.size])
     name.add(typing.unseen[i].text)
     if i < 2 and seen.ends_word[i] { name.add(typing.gaps[i].text) }
   }
@@ -94,4 +107,39 @@ test "a label is recorded once, however it's typed" (seen: Seen, one: Typing, ot
 
 test "labels that read differently are both recorded" (a: Seen, b: Seen, typings: [Typing; 2]) {
   expect can_label_both(typed(a, typings[0]), typed(b, typings[1])) == (a != b)
+}
+
+// Three generated letters seldom differ in just one place, so this tries every pair.
+test "two spellings clash exactly when they're of one letter" {
+  (a, b) = (each(Letter.all), each(Letter.all))
+  for first in a.spellings.words() {
+    for second in b.spellings.words() {
+      expect can_enroll_both(first, second) == (a != b)
+      expect can_label_both(first, second) == (a != b)
+    }
+  }
+}
+
+// This doesn't rely on the table above, so it covers the scripts that nobody thought of.
+test "no character of any script makes a new name by changing its case or its normal form" {
+  for code in 0..=0x10ffff {
+    name = "x{Char.of(u32(code)) else continue}"
+    for retyped in [unicode.upper(name), unicode.lower(name), unicode.nfd(name)] {
+      if retyped != name { expect not can_enroll_both(name, retyped) }
+    }
+  }
+}
+
+test "a full-width character clashes with its own ASCII one, and no other" {
+  for wide in u8('!')..=u8('~') {
+    name = "{Char.of(u32(wide) + 0xfee0) else panic("it's a character")}"
+    for narrow in u8('!')..=u8('~') {
+      expect can_enroll_both(name, "{Char(narrow)}") == (wide.lower_ascii() != narrow.lower_ascii())
+    }
+  }
+}
+
+test "no edit takes a text in which nothing can be seen" {
+  text = "{each(Unseen.all).text}{each(Gap.all).text}{each(Unseen.all).text}"
+  expect VisibleName.of(text) is none and VisibleWords.of(text) is none
 }
