@@ -11,7 +11,7 @@
 5. What has been entered in a register is never lost or rewritten, and names who entered it. The one exception is a cap or a split that's corrected before anything is cast.
 6. Only an edition's artist sets its cap, and only foundry staff record its molds and pieces.
 7. An artist never sees another artist's editions, unless they also work as staff or as a witness.
-8. Nobody is enrolled under a name that's in use, so that one person doesn't become two by accident. Case, the kind and number of spaces, and characters that can't be seen make no difference to a name. Letters that only look alike, such as a Latin and a Cyrillic a, do.
+8. Nobody is enrolled under a name that's in use, so that one person doesn't become two by accident. That goes for every spelling that counts as the same (below).
 9. Once anything is cast, an edition's cap never rises, and is never below its total.
 10. Every cap that an edition has had since its first cast stays in the register.
 11. No mold is recorded under a label that its edition already has, whatever the status of the mold that has it. Labels are compared as names are, and shown as typed.
@@ -21,6 +21,12 @@
 15. A failure that's undone stays in the register, with who recorded it and when.
 
 ## Other rules
+- Names and labels are shown as typed. In comparing two spellings:
+  - Case, the kind and number of spaces, and characters that can't be seen make no difference.
+  - i, ı, I and İ are one letter, so a combining dot above any of them makes none either.
+  - Nor do accents on Greek letters, including breathings and the diaeresis. An iota subscript counts as an iota, as it does in capitals. Accents on other letters do make a difference.
+  - A full-width character (U+FF01 to U+FF5E) is its ASCII one.
+  - U+2018, U+2019 and U+02BC are `'`. U+2010 to U+2015 and U+2212 are `-`.
 - There's one foundry. All staff work on every edition, and any witness may confirm any report but their own.
 - An artist may give two editions the same title, as with "Untitled". They're separate editions, each with its own cap and numbers.
 - An edition with a `proof_cap` is split into two parts. That many of its places are for proofs, and the rest are the numbered run. A `proof_cap` of null counts as left out.
@@ -58,6 +64,6 @@
 - The registrar is trusted, and the register doesn't show what they do. They can't read or write a register with their own token, but they can make one for a witness and confirm a report with it. Only the server's log shows that the token was replaced.
 - An id may show that others are making entries, but not whose or what. It starts with a counter of the rows that anyone added earlier in the same millisecond. If the clock is set back, that counts every new row until the clock catches up.
 - An edition that the caller may not see gets 404. A write that needs a role they lack gets 403.
-- Names, titles and labels have up to 200 characters, and other texts up to 4,000. Each needs a character that can be seen, so spaces, control characters and zero-width ones aren't enough. Caps and numbers run from 1 to 1,000,000,000, and a `proof_cap` from 0 to its cap.
+- Names, titles and labels have up to 200 characters, and other texts up to 4,000. Each needs a character that can be seen, so spaces, control characters, zero-width ones, U+1D159 and U+16FE4 aren't enough. Caps and numbers run from 1 to 1,000,000,000, and a `proof_cap` from 0 to its cap.
 - An artist has at most 10,000 editions, and gets 429 after asking for 10,000 corrections of a cap in a day, whether before or after casting, and whether or not they were refused. A restart resets that count. Staff have no quota, so that no quota can keep a real cast out of the register.
 - A correction's response isn't stored if it lists lowerings and is over 2,000 bytes, which takes a long name or title, or nearly all 10 lowerings of a split edition. Its retry under the same `Idempotency-Key` gets 409 `already_done`, and records nothing.

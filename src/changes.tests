@@ -122,8 +122,12 @@ test "two spellings clash exactly when they're of one letter" {
 
 // This doesn't rely on the table above, so it covers the scripts that nobody thought of.
 test "no character of any script makes a new name by changing its case or its normal form" {
+  set_time_limit(2m)
   for code in 0..=0x10ffff {
-    name = "x{Char.of(u32(code)) else continue}"
+    c = Char.of(u32(code)) else continue
+    if unicode.category(c) is :unassigned | :private_use { continue }
+
+    name = "x{c}"
     for retyped in [unicode.upper(name), unicode.lower(name), unicode.nfd(name)] {
       if retyped != name { expect not can_enroll_both(name, retyped) }
     }

@@ -155,6 +155,6 @@ test "people and molds that were saved under spellings that now match stay separ
       expect refusal(try_enroll(name, [])) == "409 name_taken"
     }
 
-    expect refusal(try_add_mold(curly, edition, "KALİP 1")) == "409 label_taken"
+    expect refusal(try_add_mold(straight, edition, "KALİP 1")) == "409 label_taken"
   })
 }
