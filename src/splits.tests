@@ -111,6 +111,21 @@ test "a proof that failed at once opens another proof's number" {
   })
 }
 
+test "a correction that leaves out the split is refused, even before anything is cast" {
+  with_split(it => {
+    path = "/editions/{it.edition}"
+    before = it.ann.get(path).body
+    for body in [`{"cap":12}`, `{"cap":10,"proof_cap":null}`] {
+      expect refusal(it.ann.put("{path}/cap", body)) == "409 split_needed"
+    }
+
+    expect set_cap(enroll("Bea", ["artist"]), it.edition, 12).status() == 404
+    expect set_cap(it.sam, it.edition, 12).status() == 403
+    expect it.ann.get(path).body == before
+    expect it.shown("run.cap") == "8" and it.shown("proofs.cap") == "4"
+  })
+}
+
 test "before anything is cast, the artist may set any split or remove it" {
   with_split(it => {
     expect set_cap(it.ann, it.edition, 12, 6).int_at("run.cap") == 6
