@@ -132,8 +132,10 @@ fn State.require_lowering(self, id: Str, edition: Edition, caps: Caps) {
   }
 }
 
-pub fn State.correct_cap(edit self, tx: Tx, id: Str, caps: Caps) -> Edition {
-  claim succeeds == (old self).may_correct_cap(tx.user_id, id, caps)
+// `remove_split` says whether the artist expressly asked for that.
+pub fn State.correct_cap(edit self, tx: Tx, id: Str, caps: Caps, remove_split: Bool) -> Edition {
+  claim succeeds == (old self).may_correct_cap(tx.user_id, id, caps, remove_split)
+  claim splits_go_only_when_asked(old self, self, tx.user_id, remove_split)
   claim @editions.differs_only_at(old @editions, id)
   claim identical(self, State { ..old self, editions: @editions })
   claim if succeeds { @editions.row(id) == result }

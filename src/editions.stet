@@ -94,8 +94,9 @@ fn add(caller: SignedIn<Text>, request: Request, new: NewEdition) -> Response {
   })
 }
 
-data NewCap is Json { cap: Cap, proof_cap: ProofCap? }
-  where fits_cap(proof_cap, cap), "can't have a proof_cap that's over its cap"
+data NewCap is Json { cap: Cap, proof_cap: ProofCap?, remove_split: Bool? }
+  where fits_cap(proof_cap, cap), "can't have a proof_cap that's over its cap",
+    proof_cap is none or remove_split != true, "can't both have a proof_cap and remove_split"
 
 // A correction adds no row, but its response is stored for a day under its idempotency key. This
 // bounds those, and still lets an artist correct every cap that they have.
@@ -106,9 +107,12 @@ const corrections = rate.Rate { name: "cap corrections", n: max_editions_per_art
 const max_stored_with_lowerings = 2_000
 
 fn correct_cap(caller: SignedIn<Text>, request: Request, id: Str, new: NewCap) -> Response {
+  claim before State.correct_cap(remove_split: asked) { asked == (new.remove_split is some(true)) }
+
   rate.enforce(corrections, caller.id)
   database.write(request, caller, (state, tx) => {
-    edition = state.correct_cap(tx, id, Caps { cap: new.cap, proof_cap: new.proof_cap })
+    caps = Caps { cap: new.cap, proof_cap: new.proof_cap }
+    edition = state.correct_cap(tx, id, caps, new.remove_split else false)
     response = http.json_of(200, view(state, id, edition))
     is_large = response.bytes() is some(body) and body.size > max_stored_with_lowerings
     if is_large and not edition.cap_lowerings.is_empty() { tx.mark_response_secret() }

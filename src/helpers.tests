@@ -32,7 +32,7 @@ pub fn added_id(reply: Reply) -> Text {
 }
 
 data NewEdition is Json { title: Text = "Heron", cap: Int, proof_cap: Int? }
-data NewCap is Json { cap: Int, proof_cap: Int? }
+data NewCap is Json { cap: Int, proof_cap: Int?, remove_split: Bool? }
 
 pub fn try_add_edition(artist: TestClient, cap: Int, proof_cap: Int? = none) -> Reply {
   artist.post("/editions", json.encode(NewEdition { cap, proof_cap }))
@@ -42,8 +42,8 @@ pub fn add_edition(artist: TestClient, cap: Int, proof_cap: Int? = none) -> Text
   added_id(try_add_edition(artist, cap, proof_cap))
 }
 
-pub fn set_cap(artist: TestClient, edition: Str, cap: Int, proof_cap: Int? = none) -> Reply {
-  artist.put("/editions/{edition}/cap", json.encode(NewCap { cap, proof_cap }))
+pub fn set_cap(artist: TestClient, edition: Str, cap: Int, proof_cap: Int? = none, remove_split: Bool? = none) -> Reply {
+  artist.put("/editions/{edition}/cap", json.encode(NewCap { cap, proof_cap, remove_split }))
 }
 
 pub fn try_add_mold(staff: TestClient, edition: Str, label: Str) -> Reply {

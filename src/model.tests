@@ -29,6 +29,7 @@ type Step =
   | add_edition(Actor, Small)
   | add_split_edition(Actor, Small, Position)
   | set_cap(Actor, Position, Small)
+  | remove_split(Actor, Position, Small)
   | set_split(Actor, Position, Small, Position)
   | add_mold(Actor, Position, Label?)  // With none, its label is the step's own text.
   | cast(Actor, Position, Small)
@@ -246,16 +247,25 @@ fn Model.add_edition(edit self, by: Person, title: Str, cap: Int, proof_cap: Int
 
 fn grows(was: Part?, now: Part?) -> Bool { was is some(a) and now is some(b) and b.cap > a.cap }
 
-fn Model.set_cap(edit self, by: Person, at: Int, cap: Int, proof_cap: Int? = none) {
+fn Model.set_cap(
+  edit self,
+  by: Person,
+  at: Int,
+  cap: Int,
+  proof_cap: Int? = none,
+  remove_split: Bool? = none,
+) {
   was = copy @editions[at]
-  reply = helpers.set_cap(by.client, was.id, cap, proof_cap)
+  reply = helpers.set_cap(by.client, was.id, cap, proof_cap, remove_split)
   var now = @capped(was, cap, proof_cap)
-  is_lowering = @pieces.any(piece => piece.edition == was.id) and now != was
+  is_cast = @pieces.any(piece => piece.edition == was.id)
+  is_lowering = is_cast and now != was
+  must_stay_split = was.proofs is not none and (is_cast or remove_split != true)
   refusals = [(was.artist != by.named, if by.roles.has("staff") { 403 } else { 404 })]
   would_grow = cap > was.cap or grows(was.run, now.run) or grows(was.proofs, now.proofs)
   remainders = [some(now.remaining), now.run?.remaining, now.proofs?.remaining]
   conflicts = [
-    (is_lowering and was.proofs is not none and proof_cap is none, "split_needed"),
+    (must_stay_split and proof_cap is none, "split_needed"),
     (is_lowering and would_grow, "cap_fixed"),
     (is_lowering and remainders.any(it => it is some(n) and n < 0), "cap_below_total"),
     (is_lowering and was.cap_lowerings.size == 10, "too_many_lowerings"),
@@ -444,6 +454,8 @@ fn Model.take_step(edit self, step: Step, text: Str) {
   match step {
     :add_edition(by, cap) => @add_edition(@actor(by, "artist"), text, cap)
     :set_cap(by, at, cap) => @set_cap(@actor(by, "artist"), at % @editions.size, cap)
+    :remove_split(by, at, cap) =>
+      @set_cap(@actor(by, "artist"), at % @editions.size, cap, remove_split: true)
     :add_split_edition(by, cap, proofs) =>
       @add_edition(@actor(by, "artist"), text, cap, proofs % (cap + 1))
     :set_split(by, at, cap, proofs) =>
@@ -633,7 +645,11 @@ test "the server agrees with plain lists about a register that has every kind of
     :fail_later(:just(:sam), 1),
     :set_cap(:just(:ann), 0, 1),
     :set_split(:just(:ann), 0, 1, 0),
+    :remove_split(:just(:ann), 0, 1),
     :add_split_edition(:just(:bo), 3, 1),
+    :set_cap(:just(:bo), 3, 3),
+    :remove_split(:just(:bo), 3, 2),
+    :set_split(:just(:bo), 3, 3, 1),
     :report(:just(:sam), 0),
     :withdraw(:just(:dee), 0),
     :report(:just(:dee), 0),
@@ -688,7 +704,7 @@ type PartStep =
   | destroy(Figure)
   | reinstate(Figure)               // This counts round the destroyed pieces alone.
   | lower(run: Drop, proofs: Drop)  // An unsplit edition is taken to have 2 places for proofs.
-  | leave_out_split(Drop)
+  | leave_out_split(drop: Drop, remove_split: Bool?)
 
 type PartSteps = List<PartStep> where it.size <= 60
 
@@ -709,7 +725,9 @@ fn Model.take_part_step(edit self, step: PartStep) {
       (cap, proof_cap) = (edition.cap - run - proofs, (edition.proofs?.cap else 2) - proofs)
       if cap >= 1 and 0 <= proof_cap <= cap { @set_cap(ann, 0, cap, proof_cap) }
     }
-    :leave_out_split(drop) => if edition.cap > drop { @set_cap(ann, 0, edition.cap - drop) }
+    :leave_out_split(drop, remove_split) => if edition.cap > drop {
+      @set_cap(ann, 0, edition.cap - drop, none, remove_split)
+    }
   }
 
   @recount()

@@ -113,9 +113,10 @@ spec fn State.may_split(self, edition_id: Str, edition: Edition, caps: Caps) -> 
     and if edition.proof_cap is some(had) { proofs <= had and run <= edition.cap - had }
 }
 
-spec fn State.may_correct_cap(self, person_id: Str, edition_id: Str, caps: Caps) -> Bool {
+spec fn State.may_correct_cap(self, person_id: Str, edition_id: Str, caps: Caps, remove_split: Bool) -> Bool {
   edition = @editions.row(edition_id) else return false
   is_uncast = every id: Text { @pieces.row(id)?.edition != edition_id }
+  drops_split = edition.proof_cap is not none and caps.proof_cap is none
   is_same = caps.cap == edition.cap and caps.proof_cap == edition.proof_cap
   may_lower = @surviving(edition_id).size() <= caps.cap <= edition.cap
     and @may_split(edition_id, edition, caps)
@@ -123,6 +124,7 @@ spec fn State.may_correct_cap(self, person_id: Str, edition_id: Str, caps: Caps)
   @works_as(person_id, :artist)
     and edition.artist == person_id
     and (is_uncast or is_same or may_lower)
+    and (remove_split or not drops_split)
 }
 
 spec fn State.is_label_taken(self, edition_id: Str, label: Str) -> Bool {
@@ -332,6 +334,17 @@ spec fn parts_over_pieces_never_grow(before: State, after: State) -> Bool {
           and has <= had
           and now.cap - has <= was.cap - had
       }
+    }
+  }
+}
+
+// So no artist loses a contract's split without meaning to. A rule can't see what was asked, so the
+// one edit that changes an edition claims this.
+spec fn splits_go_only_when_asked(before: State, after: State, person_id: Str, asked: Bool) -> Bool {
+  every id: Text, piece_id: Text {
+    if before.editions.row(id) is some(was) and was.proof_cap is not none {
+      after.editions.row(id)?.proof_cap is not none
+        or (asked and was.artist == person_id and before.pieces.row(piece_id)?.edition != id)
     }
   }
 }
