@@ -19,6 +19,7 @@
 13. Once anything is cast, neither part of a split edition grows, and every split since then stays in the register.
 14. Only staff reinstate a piece, each under their own name.
 15. A failure that's undone stays in the register, with who recorded it and when.
+16. A split is removed only when its artist expressly asks, before anything is cast.
 
 ## Other rules
 - Names and labels are shown as typed. In comparing two spellings:
@@ -30,7 +31,8 @@
 - There's one foundry. All staff work on every edition, and any witness may confirm any report but their own.
 - An artist may give two editions the same title, as with "Untitled". They're separate editions, each with its own cap and numbers.
 - An edition with a `proof_cap` is split into two parts. That many of its places are for proofs, and the rest are the numbered run. A `proof_cap` of null counts as left out.
-- Before anything is cast, the artist can set any cap and split, and the earlier figures aren't kept. Leaving out `proof_cap` removes the split.
+- Before anything is cast, the artist can set any cap and split, and the earlier figures aren't kept. Leaving out a split edition's `proof_cap` gets 409 `split_needed`, unless they send `"remove_split": true`, which removes the split.
+- A `remove_split` of false or null counts as left out. True beside a `proof_cap` gets 400. Otherwise it makes no difference to an unsplit edition, or once anything is cast.
 - Once anything is cast, the artist's new cap and split get the first of these that applies:
   - Leaving out a split edition's `proof_cap` gets 409 `split_needed`.
   - A higher cap or a larger part gets 409 `cap_fixed`, even if the edition once had it. So places can't move between parts. An unsplit edition may be given its first split.

@@ -91,12 +91,8 @@ pub fn State.add_edition(edit self, tx: Tx, id: Str, title: VisibleName, caps: C
 
 const max_lowerings = 10
 
-// Fails unless an edition whose casting has begun may be given these caps, which aren't its own.
+// Fails unless an edition whose casting has begun may come down to these caps, which aren't its own.
 fn State.require_lowering(self, id: Str, edition: Edition, caps: Caps) {
-  if edition.proof_cap is not none and caps.proof_cap is none {
-    fail error.conflict("The edition is split, so give its proof_cap.", code: "split_needed")
-  }
-
   if caps.cap > edition.cap {
     fail error.conflict("The cap can't be raised, since casting has begun.", code: "cap_fixed")
   }
@@ -150,7 +146,12 @@ pub fn State.correct_cap(edit self, tx: Tx, id: Str, caps: Caps, remove_split: B
   }
 
   Caps { cap, proof_cap } = caps
-  if @has_pieces(id) {
+  is_cast = @has_pieces(id)
+  if edition.proof_cap is not none and proof_cap is none and (is_cast or not remove_split) {
+    fail error.conflict("The edition is split, so give its proof_cap.", code: "split_needed")
+  }
+
+  if is_cast {
     if caps == edition.caps() { return edition }
     @require_lowering(id, edition, caps)
     edition.cap_lowerings.push(Lowering {

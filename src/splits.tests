@@ -115,28 +115,77 @@ test "a correction that leaves out the split is refused, even before anything is
   with_split(it => {
     path = "/editions/{it.edition}"
     before = it.ann.get(path).body
-    for body in [`{"cap":12}`, `{"cap":10,"proof_cap":null}`] {
+    for body in [
+      `{"cap":12}`,
+      `{"cap":10,"proof_cap":null}`,
+      `{"cap":12,"remove_split":false}`,
+      `{"cap":12,"remove_split":null}`,
+    ] {
       expect refusal(it.ann.put("{path}/cap", body)) == "409 split_needed"
     }
 
-    expect set_cap(enroll("Bea", ["artist"]), it.edition, 12).status() == 404
-    expect set_cap(it.sam, it.edition, 12).status() == 403
+    for proof_cap in [0, 4] {
+      expect set_cap(it.ann, it.edition, 12, proof_cap, remove_split: true).status() == 400
+    }
+
+    remove_split: Bool? = each(none, some(true))
+    expect set_cap(enroll("Bea", ["artist"]), it.edition, 12, none, remove_split).status() == 404
+    expect set_cap(it.sam, it.edition, 12, none, remove_split).status() == 403
     expect it.ann.get(path).body == before
     expect it.shown("run.cap") == "8" and it.shown("proofs.cap") == "4"
   })
 }
 
-test "before anything is cast, the artist may set any split or remove it" {
+test "before anything is cast, the artist may set any split, or ask to remove it" {
   with_split(it => {
-    expect set_cap(it.ann, it.edition, 12, 6).int_at("run.cap") == 6
-    unsplit = set_cap(it.ann, it.edition, 12)
-    expect unsplit.status() == 200
+    expect set_cap(it.ann, it.edition, 14, 5).int_at("run.cap") == 9
+    expect set_cap(it.ann, it.edition, 12, 6, remove_split: false).int_at("run.cap") == 6
+    unsplit = set_cap(it.ann, it.edition, 10, remove_split: true)
+    expect unsplit.status() == 200 and unsplit.int_at("cap") == 10
     expect not unsplit.body.contains(`"run"`) and not unsplit.body.contains(`"proofs"`)
-    expect it.ann.put("/editions/{it.edition}/cap", `{"cap":12,"proof_cap":null}`).body
-      == unsplit.body
+    expect unsplit.json_at("cap_lowerings") == "[]"
+    for body in [
+      `{"cap":10,"remove_split":true}`,
+      `{"cap":10,"proof_cap":null}`,
+      `{"cap":10,"proof_cap":null,"remove_split":true}`,
+    ] {
+      expect it.ann.put("/editions/{it.edition}/cap", body).body == unsplit.body
+    }
 
+    expect set_cap(it.ann, it.edition, 11).int_at("cap") == 11
     expect set_cap(it.ann, it.edition, 12, 4).int_at("proofs.cap") == 4
     expect it.shown("cap_lowerings") == "[]"
+  })
+}
+
+test "after casting, asking to remove a split makes no difference" {
+  with_split(it => {
+    unsplit = add_edition(it.ann, 12)
+    for mold in [it.mold, add_mold(it.sam, unsplit)] { _ = added_id(cast(it.sam, mold, 1)) }
+    expect refusal(set_cap(it.ann, it.edition, 12, remove_split: true)) == "409 split_needed"
+
+    lowered = set_cap(it.ann, unsplit, 10, remove_split: true)
+    expect lowered.status() == 200 and lowered.int_at("cap_lowerings.size") == 1
+    expect lowered.json_at("cap_lowerings.0").starts_with(`{"from":12,"to":10,"recorded":`)
+  })
+}
+
+test "when a split's removal races a cast, the cast isn't made under a split that then goes" {
+  with_split(it => {
+    (removal, first) = simulate(
+      only: [],
+      () => tasks.all(
+        () => set_cap(it.ann, it.edition, 12, remove_split: true),
+        () => cast(it.sam, it.mold, 1),
+      ),
+    )
+
+    expect first.status() == 201
+    if removal.status() == 200 {
+      expect removal.int_at("total") == 0
+    } else {
+      expect refusal(removal) == "409 split_needed" and it.shown("run.total") == "1"
+    }
   })
 }
 

@@ -72,7 +72,7 @@ test "an artist can't tell what happens in another's register, even knowing its 
         report_mold(sam, anns.mold)
       }
       :edited_rows => {
-        expect set_cap(ann, anns.uncast, 1).status() == 200
+        expect set_cap(ann, anns.uncast, 1, remove_split: true).status() == 200
         expect set_cap(ann, anns.edition, 2).status() == 200
         expect set_cap(ann, anns.edition, 2, proof_cap: 1).status() == 200
         expect record_failure(sam, anns.piece).status() == 200
@@ -84,7 +84,7 @@ test "an artist can't tell what happens in another's register, even knowing its 
 
     page_through(bo, bos.edition)
     for edition in [anns.uncast, anns.edition] { expect set_cap(bo, edition, 1).status() == 404 }
-    expect set_cap(bo, bos.uncast, 1).status() == 200
+    expect set_cap(bo, bos.uncast, 1, remove_split: true).status() == 200
     expect set_cap(bo, bos.edition, 2).status() == 200
     expect set_cap(bo, bos.edition, 2, proof_cap: 1).status() == 200
   })
