@@ -38,6 +38,32 @@ test "a mold is retired once a witness confirms its destruction" {
   })
 }
 
+test "a report names its edition's artist, so a witness can tell two artists' molds apart" {
+  with_foundry(cap: 8, it => {
+    artists = [it.ann, enroll("Bea", ["artist"])]
+    named = List.filled_by(
+      2,
+      i => json.object().put("id", id_of(artists[i])).put("name", ["Ann", "Bea"][i]).finish(),
+    )
+    editions =
+      artists.map(artist => added_id(artist.post("/editions", `{"title":"Untitled","cap":8}`)))
+    made = editions.map(edition => report_mold(it.sam, add_mold(it.sam, edition, "Mold 1")))
+    pending = it.wes.get("/reports/pending")
+    confirmed = confirm_report(it.wes, added_id(made[1]))
+    withdrawn = withdraw_report(it.sam, added_id(made[0]))
+
+    for i, closed in [withdrawn, confirmed] {
+      expect made[i].json_at("artist") == named[i]
+      expect pending.json_at("items.{i}.artist") == named[i]
+      expect closed.json_at("artist") == named[i]
+      expect artists[i].get("/editions/{editions[i]}/reports").json_at("items.0.artist") == named[i]
+      expect it.wes.get("/editions/{editions[i]}").status() == 404
+    }
+
+    expect it.ann.get("/editions/{editions[1]}").status() == 404
+  })
+}
+
 test "nobody confirms their own report, even with a new token and other roles" {
   with_foundry(cap: 8, it => {
     (id, report) = (id_of(it.dee), added_id(report_mold(it.dee, it.mold)))

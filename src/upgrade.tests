@@ -145,6 +145,7 @@ test "people and molds that were saved under spellings that now match stay separ
     expect molds.text_at("items.1.label") == "KALIP 1"
     reports = curly.get("/editions/{edition}/reports")
     expect reports.text_at("items.0.evidence.text") == "\u{1d159}"
+    expect reports.text_at("items.0.artist.name") == "Ann"
 
     expect refusal(cast(straight, molds.text_at("items.0.id"), 1)) == "409 mold_retired"
     expect cast(straight, molds.text_at("items.1.id"), 1).status() == 201
