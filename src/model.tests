@@ -97,6 +97,7 @@ data Report is Json {
   id: Text,
   edition: Text,
   edition_title: Text,
+  artist: Named,
   mold: Text,
   mold_label: Text,
   status: Text,
@@ -385,10 +386,12 @@ fn Model.report(edit self, by: Person, at: Int, account: Str) {
   reply = by.send("/molds/{mold.id}/reports", "account", account)
   if not by.is_done(reply, "staff", [(mold.status != "in_use", 409)], 201) { return }
 
+  edition = @editions[@edition_at(mold.edition)]
   @reports.push(Report {
     id: reply.text_at("id"),
     edition: mold.edition,
-    edition_title: @editions[@edition_at(mold.edition)].title,
+    edition_title: edition.title,
+    artist: edition.artist,
     mold: mold.id,
     mold_label: mold.label,
     status: "pending",
@@ -658,6 +661,7 @@ test "the server agrees with plain lists about a register that has every kind of
     :add_mold(:just(:sam), 0, :retyped),
     :add_mold(:just(:sam), 0, :plaster),
     :report(:just(:sam), 2),
+    :report(:just(:sam), 3),
     :crash,
   ])
 }
