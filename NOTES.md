@@ -20,6 +20,7 @@
 14. Only staff reinstate a piece, each under their own name.
 15. A failure that's undone stays in the register, with who recorded it and when.
 16. A split is removed only when its artist expressly asks, before anything is cast.
+17. Every report that's shown names its own edition's artist.
 
 ## Other rules
 - Names and labels are shown as typed. In comparing two spellings:

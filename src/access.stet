@@ -166,9 +166,11 @@ pub fn State.pending_reports_for(
   reports.page(wanted.from, wanted.limit, (id, report) => (id, report))
 }
 
-// Returns the edition's title and the mold's label, which go with a report to whoever may see it.
-pub fn State.subject_of(self, report: Report) -> (Text, Text) {
+// What goes with a report to whoever may see it.
+pub data Subject { artist: Text, edition_title: Text, mold_label: Text }
+
+pub fn State.subject_of(self, report: Report) -> Subject {
   edition = @editions.get(report.edition) else panic("every report has an edition")
   mold = @molds.get(report.mold) else panic("every report has a mold")
-  (edition.title, mold.label)
+  Subject { artist: edition.artist, edition_title: edition.title, mold_label: mold.label }
 }

@@ -4,8 +4,8 @@ import server/http { Created, Reply, Request, Response, SignedIn }
 import server/verbs { Verbs }
 import ./paging { Listing, Wanted, listing }
 import ./rows { Report, ReportStatus, VisibleWords }
-import ./state { database, State }
-import ./views { StatementView, statement_view }
+import ./state { database, State, Subject }
+import ./views { Named, StatementView, named, statement_view }
 
 pub fn add_routes(edit router: http.Router<Text>) {
   router.read("GET /editions/:id/reports", list_of_edition)
@@ -15,11 +15,13 @@ pub fn add_routes(edit router: http.Router<Text>) {
   router.write("POST /reports/:id/withdrawal", withdraw)
 }
 
-// This has the edition's title and the mold's label, since a witness can't look those up.
+// This has the edition's title and artist and the mold's label, since a witness can't look those
+// up.
 data ReportView is Json {
   id: Text,
   edition: Text,
   edition_title: Text,
+  artist: Named,
   mold: Text,
   mold_label: Text,
   status: ReportStatus,
@@ -29,11 +31,14 @@ data ReportView is Json {
 }
 
 fn view(state: State, id: Str, report: Report) -> ReportView {
-  (edition_title, mold_label) = state.subject_of(report)
+  claim state.is_artist_of(report.edition, result.artist.id, result.artist.name)
+
+  Subject { artist, edition_title, mold_label } = state.subject_of(report)
   ReportView {
     id,
     edition: report.edition,
     edition_title,
+    artist: named(state, artist),
     mold: report.mold,
     mold_label,
     status: report.status(),

@@ -87,6 +87,10 @@ spec fn State.may_review(self, person_id: Str, edition_id: Str) -> Bool {
   @works_as(person_id, :staff) or (@works_as(person_id, :artist) and edition.artist == person_id)
 }
 
+pub spec fn State.is_artist_of(self, edition_id: Str, person_id: Str, name: Str) -> Bool {
+  @editions.row(edition_id)?.artist == person_id and @people.row(person_id)?.name == name
+}
+
 // ## When each change is allowed
 
 spec fn State.is_in_use(self, mold_id: Str) -> Bool {
