@@ -91,7 +91,8 @@ pub fn State.add_edition(edit self, tx: Tx, id: Str, title: VisibleName, caps: C
 
 const max_lowerings = 10
 
-// Fails unless an edition whose casting has begun may come down to these caps, which aren't its own.
+// Fails unless an edition whose casting has begun may come down to these caps, which aren't its
+// own.
 fn State.require_lowering(self, id: Str, edition: Edition, caps: Caps) {
   if caps.cap > edition.cap {
     fail error.conflict("The cap can't be raised, since casting has begun.", code: "cap_fixed")

@@ -42,7 +42,13 @@ pub fn add_edition(artist: TestClient, cap: Int, proof_cap: Int? = none) -> Text
   added_id(try_add_edition(artist, cap, proof_cap))
 }
 
-pub fn set_cap(artist: TestClient, edition: Str, cap: Int, proof_cap: Int? = none, remove_split: Bool? = none) -> Reply {
+pub fn set_cap(
+  artist: TestClient,
+  edition: Str,
+  cap: Int,
+  proof_cap: Int? = none,
+  remove_split: Bool? = none,
+) -> Reply {
   artist.put("/editions/{edition}/cap", json.encode(NewCap { cap, proof_cap, remove_split }))
 }
 

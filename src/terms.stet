@@ -117,7 +117,13 @@ spec fn State.may_split(self, edition_id: Str, edition: Edition, caps: Caps) -> 
     and if edition.proof_cap is some(had) { proofs <= had and run <= edition.cap - had }
 }
 
-spec fn State.may_correct_cap(self, person_id: Str, edition_id: Str, caps: Caps, remove_split: Bool) -> Bool {
+spec fn State.may_correct_cap(
+  self,
+  person_id: Str,
+  edition_id: Str,
+  caps: Caps,
+  remove_split: Bool,
+) -> Bool {
   edition = @editions.row(edition_id) else return false
   is_uncast = every id: Text { @pieces.row(id)?.edition != edition_id }
   drops_split = edition.proof_cap is not none and caps.proof_cap is none
@@ -344,7 +350,12 @@ spec fn parts_over_pieces_never_grow(before: State, after: State) -> Bool {
 
 // So no artist loses a contract's split without meaning to. A rule can't see what was asked, so the
 // one edit that changes an edition claims this.
-spec fn splits_go_only_when_asked(before: State, after: State, person_id: Str, asked: Bool) -> Bool {
+spec fn splits_go_only_when_asked(
+  before: State,
+  after: State,
+  person_id: Str,
+  asked: Bool,
+) -> Bool {
   every id: Text, piece_id: Text {
     if before.editions.row(id) is some(was) and was.proof_cap is not none {
       after.editions.row(id)?.proof_cap is not none

@@ -1,5 +1,5 @@
 // Has one artist store all that they can in a server with little memory, and checks that staff can
-// still record a cast.
+// still record 5,000 casts in another's edition.
 import exec
 import json { Json }
 import tasks
@@ -11,14 +11,14 @@ const longest_name = "🗿".repeat(200)
 
 data NewEdition is Json { title: Text, cap: Int, proof_cap: Int? }
 
-// Sends a write over and over until it's refused. If it's `keyed`, each has a new idempotency key,
-// and so the server stores its response too. Returns how many were done.
-fn flood(artist: web.Client, method: Str, path: Url, body: Str, keyed: Bool) -> Int {
+// Sends a write over and over until it's refused. Each has a new idempotency key, and so the server
+// may store its response too. Returns how many were done.
+fn flood(artist: web.Client, method: Str, path: Url, body: Str) -> Int {
   counts = tasks.map_index(senders, max_tasks: senders, sender => {
     var count = 0
     loop {
       key = "{method}-{sender}-{count}"
-      headers: List<(Str, Str)> = if keyed { [("idempotency-key", key)] } else { [] }
+      headers: List<(Str, Str)> = [("idempotency-key", key)]
       request = web.Request { method, headers, body: :bytes("application/json", body) }
       status = artist.send(path, request).status() else panic("a write got no response")
       if status >= 400 { return count }
@@ -31,7 +31,9 @@ fn flood(artist: web.Client, method: Str, path: Url, body: Str, keyed: Bool) -> 
 
 fn cast(staff: web.Client, mold: Str, number: Int) -> u16? {
   body = json.object().put("number", number).finish()
-  request = web.Request { method: "POST", body: :bytes("application/json", body) }
+  key = "{mold}-{number}"
+  headers: List<(Str, Str)> = [("idempotency-key", key)]
+  request = web.Request { method: "POST", headers, body: :bytes("application/json", body) }
   staff.send("/molds/{mold}/casts", request).status()
 }
 
@@ -49,6 +51,9 @@ fn flood_server(
   ])
 
   (artist, staff) = (enroll(artist_name, "artist"), enroll("Sam", "staff"))
+  anns = enroll("Ann", "artist").post_json<Added>("/editions", `{"title":"Heron","cap":10000}`).id
+  anns_mold = staff.post_json<Added>("/editions/{anns}/molds", `{"label":"Rubber"}`).id
+
   new_edition = json.encode(NewEdition { title: longest_name, cap: cap + lowerings, proof_cap })
   edition = artist.post_json<Added>("/editions", new_edition).id
   mold = staff.post_json<Added>("/editions/{edition}/molds", `{"label":"Rubber"}`).id
@@ -57,11 +62,14 @@ fn flood_server(
   for lower in reverse cap..cap + lowerings { set_cap(artist, edition, lower, proof_cap) }
 
   same_caps = caps_json(cap, proof_cap)
-  corrected = lowerings + flood(artist, "PUT", "/editions/{edition}/cap", same_caps, keyed: true)
-  entered = flood(artist, "POST", "/editions", new_edition, keyed: true)
-    + flood(artist, "POST", "/editions", new_edition, keyed: false)
+  corrected = lowerings + flood(artist, "PUT", "/editions/{edition}/cap", same_caps)
+  entered = flood(artist, "POST", "/editions", new_edition)
 
-  if cast(staff, mold, 1) != 201 { panic("the cast was kept out") }
+  casts = tasks.map_index(5_000, max_tasks: senders, i => cast(staff, anns_mold, i + 1))
+  if casts.any(status => status != 201) or cast(staff, mold, 1) != 201 {
+    panic("a cast was kept out")
+  }
+
   if corrected != 10_000 or entered != 9_999 { panic("the artist didn't stop at their limits") }
 
   _ = exec.stop(server, :kill, 0s)
