@@ -1,9 +1,9 @@
 import json
 import tasks
-import server/scenarios { kill, start }
+import server/scenarios { TestClient, kill, start }
 import ./helpers {
-  add_edition, add_mold, added_id, cast, cast_proof, confirm_report, enroll, id_of, record_failure,
-  refusal, registrar, report_mold, set_cap, with_foundry, with_server,
+  Foundry, add_edition, add_mold, added_id, cast, cast_proof, confirm_report, enroll, id_of,
+  record_failure, refusal, registrar, report_mold, set_cap, with_foundry, with_server,
 }
 
 with scenarios
@@ -232,5 +232,76 @@ test "a response that lowerings have made too large isn't stored, but its retry 
     lowered = set_cap(retrying, edition, 8)
     expect refusal(set_cap(retrying, edition, 8)) == "409 already_done"
     expect artist.get("/editions/{edition}").body == lowered.body
+  })
+}
+
+// ## What an artist's retries keep in memory
+
+// Sends a write twice under one key. Its response has to be kept exactly if it has at most 1,000
+// bytes.
+fn send_twice(
+  artist: TestClient,
+  key: Str,
+  send: fn(TestClient) -> scenarios.Reply,
+) -> scenarios.Reply {
+  retrying = artist.with_header("idempotency-key", key)
+  (first, retry) = (send(retrying), send(retrying))
+  expect first.status() is 200 | 201
+  if first.body.size <= 1_000 {
+    expect retry.status() == first.status() and retry.body == first.body
+  } else {
+    expect refusal(retry) == "409 already_done"
+  }
+
+  first
+}
+
+// Retries each kind of write that an artist has, and returns the size of the first response.
+fn Foundry.retry_each_write(self, artist: TestClient, title: Str, proof_cap: Int?) -> Int {
+  fields = json.object().put("title", title).put("cap", 12)
+  body = (if proof_cap is some(places) { fields.put("proof_cap", places) } else { fields }).finish()
+  entered = send_twice(artist, "enter", client => client.post("/editions", body))
+  edition = added_id(entered)
+  _ = send_twice(artist, "correct", client => set_cap(client, edition, 11, proof_cap))
+  _ = added_id(cast(@sam, add_mold(@sam, edition), 1))
+  lowered = send_twice(artist, "lower", client => set_cap(client, edition, 10, proof_cap))
+  expect artist.get("/editions").json_at("items") == "[{lowered.body}]"
+  entered.body.size
+}
+
+// These take 1, 2 and 4 bytes in JSON.
+table Filler | text: Str {
+  ascii      | "x"
+  quote      | "\""
+  statue     | "🗿"
+}
+
+type Length = Int where 1 <= it <= 200
+
+test "no name or title makes an artist's stored response larger than 1,000 bytes" (
+  name: (Filler, Length),
+  title: (Filler, Length),
+  is_split: Bool,
+) {
+  set_time_limit(2m)
+  with_foundry(cap: 1, it => {
+    artist = enroll(name.0.text.repeat(name.1), ["artist"])
+    _ = it.retry_each_write(artist, title.0.text.repeat(title.1), if is_split { 4 } else { none })
+  })
+}
+
+test "an edition is entered once, whether or not its response is small enough to repeat" {
+  with_foundry(cap: 1, it => {
+    longest = "🗿".repeat(200)
+    expect it.retry_each_write(enroll("Bea", ["artist"]), "Heron", 4) <= 1_000
+    expect it.retry_each_write(enroll(longest, ["artist"]), longest, 4) > 1_000
+  })
+}
+
+test "a response of 1,000 bytes is repeated, and one of 1,001 isn't" {
+  with_foundry(cap: 1, it => {
+    title = "🗿".repeat(198)
+    expect it.retry_each_write(enroll("Bo", ["artist"]), title, none) == 1_000
+    expect it.retry_each_write(enroll("Bea", ["artist"]), title, none) == 1_001
   })
 }

@@ -44,6 +44,7 @@ fn flood_server(
   lowerings: Int,
   cap: Int = 8,
   proof_cap: Int? = none,
+  title: Str = longest_name,
 ) {
   var server = start([
     exec.EnvVar { name: "STET_MEMORY", value: "96M" },
@@ -54,7 +55,7 @@ fn flood_server(
   anns = enroll("Ann", "artist").post_json<Added>("/editions", `{"title":"Heron","cap":10000}`).id
   anns_mold = staff.post_json<Added>("/editions/{anns}/molds", `{"label":"Rubber"}`).id
 
-  new_edition = json.encode(NewEdition { title: longest_name, cap: cap + lowerings, proof_cap })
+  new_edition = json.encode(NewEdition { title, cap: cap + lowerings, proof_cap })
   edition = artist.post_json<Added>("/editions", new_edition).id
   mold = staff.post_json<Added>("/editions/{edition}/molds", `{"label":"Rubber"}`).id
 
@@ -79,4 +80,7 @@ fn main() {
   flood_server("uncast", "Bo", lowerings: 0)
   flood_server("lowered", longest_name, lowerings: 10)
   flood_server("split", longest_name, lowerings: 0, cap: 999_999_999, proof_cap: 444_444_444)
+
+  // These responses have exactly 1,000 bytes, which is the most that's stored.
+  flood_server("stored", "Bo", lowerings: 0, cap: 12, title: "🗿".repeat(198))
 }
