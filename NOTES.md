@@ -69,4 +69,4 @@
 - An edition that the caller may not see gets 404. A write that needs a role they lack gets 403.
 - Names, titles and labels have up to 200 characters, and other texts up to 4,000. Each needs a character that can be seen, so spaces, control characters, zero-width ones, U+1D159 and U+16FE4 aren't enough. Caps and numbers run from 1 to 1,000,000,000, and a `proof_cap` from 0 to its cap.
 - An artist has at most 10,000 editions, and gets 429 after asking for 10,000 corrections of a cap in a day, whether before or after casting, and whether or not they were refused. A restart resets that count. Staff have no quota, so that no quota can keep a real cast out of the register.
-- A correction's response isn't stored if it lists lowerings and is over 2,000 bytes, which takes a long name or title, or nearly all 10 lowerings of a split edition. Its retry under the same `Idempotency-Key` gets 409 `already_done`, and records nothing.
+- The response to entering an edition or correcting a cap isn't stored if it's over 1,000 bytes, which takes a long name or title, or several lowerings. Its retry under the same `Idempotency-Key` gets 409 `already_done`, and records nothing.

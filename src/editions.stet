@@ -2,6 +2,7 @@
 import json { Json }
 import server/http { Created, Reply, Request, Response, SignedIn }
 import server/rate
+import server/saved_state { Tx }
 import server/verbs { Verbs }
 import ./paging { Listing, Wanted, listing }
 import ./rows { Cap, Caps, Edition, ProofCap, Series, VisibleName, fits_cap }
@@ -83,6 +84,16 @@ fn show(caller: SignedIn<Text>, request: Request, id: Str) -> EditionView {
   database.read(request, state => view(state, id, state.edition_for(caller, id)))
 }
 
+// A write's response is kept in memory for a day, under its idempotency key. With a long name or
+// title, one artist's could fill a small server and keep staff's casts out.
+const max_stored_bytes = 1_000
+
+// A larger response is sent but not stored. Its key still is, so a retry records nothing.
+fn store_if_small(edit tx: Tx, take response: Response) -> Response {
+  if response.bytes() is some(body) and body.size > max_stored_bytes { tx.mark_response_secret() }
+  response
+}
+
 data NewEdition is Json { title: VisibleName, cap: Cap, proof_cap: ProofCap? }
   where fits_cap(proof_cap, cap), "can't have a proof_cap that's over its cap"
 
@@ -90,7 +101,7 @@ fn add(caller: SignedIn<Text>, request: Request, new: NewEdition) -> Response {
   database.write(request, caller, (state, tx) => {
     id = tx.new_id()
     edition = state.add_edition(tx, id, new.title, Caps { cap: new.cap, proof_cap: new.proof_cap })
-    Created(view(state, id, edition)).respond()
+    store_if_small(edit tx, Created(view(state, id, edition)).respond())
   })
 }
 
@@ -102,10 +113,6 @@ data NewCap is Json { cap: Cap, proof_cap: ProofCap?, remove_split: Bool? }
 // bounds those, and still lets an artist correct every cap that they have.
 const corrections = rate.Rate { name: "cap corrections", n: max_editions_per_artist, per: 24h }
 
-// Lowerings repeat the artist's name, and can make a response five times as large as any other of
-// theirs. Past this many bytes it isn't stored, though its key is, so a repeat still isn't done.
-const max_stored_with_lowerings = 2_000
-
 fn correct_cap(caller: SignedIn<Text>, request: Request, id: Str, new: NewCap) -> Response {
   claim before State.correct_cap(remove_split: asked) { asked == (new.remove_split is some(true)) }
 
@@ -113,9 +120,6 @@ fn correct_cap(caller: SignedIn<Text>, request: Request, id: Str, new: NewCap) -
   database.write(request, caller, (state, tx) => {
     caps = Caps { cap: new.cap, proof_cap: new.proof_cap }
     edition = state.correct_cap(tx, id, caps, new.remove_split else false)
-    response = http.json_of(200, view(state, id, edition))
-    is_large = response.bytes() is some(body) and body.size > max_stored_with_lowerings
-    if is_large and not edition.cap_lowerings.is_empty() { tx.mark_response_secret() }
-    response
+    store_if_small(edit tx, http.json_of(200, view(state, id, edition)))
   })
 }

@@ -213,11 +213,11 @@ test "lowerings that race each other are listed in the order that they took effe
 test "a lowering that's retried gets its first response, even after another cast" {
   with_foundry(cap: 80, it => {
     _ = added_id(cast(it.sam, it.mold, 1))
-    for cap in reverse 71..80 { expect set_cap(it.ann, it.edition, cap).status() == 200 }
-    retrying = it.ann.with_header("idempotency-key", "tenth")
-    first = set_cap(retrying, it.edition, 70)
+    for cap in reverse 76..80 { expect set_cap(it.ann, it.edition, cap).status() == 200 }
+    retrying = it.ann.with_header("idempotency-key", "fifth")
+    first = set_cap(retrying, it.edition, 75)
     _ = added_id(cast(it.sam, it.mold, 2))
-    expect first.status() == 200 and set_cap(retrying, it.edition, 70).body == first.body
+    expect first.status() == 200 and set_cap(retrying, it.edition, 75).body == first.body
   })
 }
 
