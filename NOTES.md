@@ -1,8 +1,5 @@
 # Notes
 
-## Open questions for the owner
-- **What should happen to a piece that's reinstated when its place is gone?** A failure frees a place, which staff may fill or the artist may give up. The ticket on reinstating lists no refusal for that, but counting the piece again would break rules 2, 9 or 12, so it's refused. If another piece really failed, record that first, and there's room again. If none did, more pieces exist than the contract allows, and the register goes on showing one of them as destroyed.
-
 ## Rules that must always hold
 1. No number is issued twice among an edition's casts, or among its proofs, even if the piece that bore it was destroyed.
 2. An edition never has more casts and proofs than its cap. Only failures recorded as destroyed are left out.
@@ -57,10 +54,12 @@
   - 409 `too_many_reinstatements`, if it has been reinstated 3 times.
   - 409 `cap_reached`, if its edition has no place left.
   - 409 `run_full` or `proofs_full`, if its part has none.
+- The cap wins, so a piece whose place has been filled or given up isn't reinstated, and goes on being shown as destroyed.
 - A failure that's undone no longer opens a number. A piece that was given that number in the meantime stands.
 - A sound piece that's destroyed later, as in a fire, still counts, so there's no route for recording that.
 - Nothing is cast or entered as a new piece from a mold that's reported destroyed. So the register never learns the number of a failed cast that wasn't entered in time, and may issue it from another mold.
 - A mold has at most one pending report. Any of the staff may withdraw it, which puts the mold back in use, and it stays in the register.
+- A retry under the same `Idempotency-Key` repeats the first response as it was. So for up to a day after an upgrade, it may repeat a report that an earlier version sent with no `artist`.
 - Nobody is removed or renamed, since entries name them. When someone leaves, revoke their token or take away their roles. Their entries stand.
 - An entry's time is the machine's clock, so a wrong clock can date a cast after its mold's retirement. Each list is still in the order of entry.
 - A `from` that isn't a list's `next` gets the first page. A page of long texts may have fewer rows than `limit`, so only a null `next` ends a list.
