@@ -118,7 +118,7 @@ test "a failure that was saved before there were reinstatements is undone, and i
 
 // The build at commit 0557ece wrote these files, and the zeros after the journal were then cut off.
 // O'Neil and O’Neil are on the staff. Ann's edition has a cap of 5, and the molds "Kalıp 1" and
-// "KALIP 1". Wes retired the first, with only U+1D159 as evidence.
+// "KALIP 1". Wes retired the first, with only U+1D159 as evidence. Νίκος is a witness too.
 const spellings_first_file: [u8] = embed "../test/saved_spellings/state.0"
 const spellings_journal: [u8] = embed "../test/saved_spellings/state.1"
 const spellings_journal_end: [u8] = embed "../test/saved_spellings/state.end"
@@ -156,6 +156,8 @@ test "people and molds that were saved under spellings that now match stay separ
       expect refusal(try_enroll(name, [])) == "409 name_taken"
     }
 
+    // No saved name had this one's key before, so it's only found if the index is made afresh.
+    expect refusal(try_enroll("ΝΙΚΟΣ", [])) == "409 name_taken"
     expect refusal(try_add_mold(straight, edition, "KALİP 1")) == "409 label_taken"
   })
 }

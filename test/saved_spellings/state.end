@@ -1,2 +1,2 @@
 
-218899693 4103 13 2 2357
+1092008780 3680 5 3 3506
