@@ -25,6 +25,11 @@ pub fn enroll(name: Str, roles: [Str]) -> TestClient {
 
 pub fn id_of(person: TestClient) -> Text { person.get("/me").text_at("id") }
 
+// Returns a client that sends this Idempotency-Key with each request.
+pub fn with_key(client: TestClient, key: Str) -> TestClient {
+  client.with_header("idempotency-key", key)
+}
+
 // Returns the id of what a request has added.
 pub fn added_id(reply: Reply) -> Text {
   expect reply.status() == 201

@@ -1,9 +1,9 @@
 // Tries each limit in NOTES.md and README.md at its edge, on every route that has it.
 import json
-import server/scenarios { Reply, TestClient }
+import server/scenarios { Reply, TestClient, kill, start }
 import ./helpers {
   add_edition, add_mold, added_id, cast, cast_proof, fail_at_once, refusal, registrar, report_mold,
-  set_cap, try_add_mold, with_foundry,
+  set_cap, try_add_mold, with_foundry, with_split,
 }
 
 with scenarios
@@ -99,6 +99,22 @@ test "a cap can be lowered 10 times after casting, and any number of times befor
       expect edition.int_at("cap_lowerings.{at}.from") == 80 - at
       expect edition.int_at("cap_lowerings.{at}.to") == 79 - at
     }
+  })
+}
+
+test "refused corrections count toward an artist's 10,000 in a day, until a restart" {
+  set_time_limit(5m)
+  with_split(it => {
+    for _ in 0..10_000 {
+      expect refusal(set_cap(it.ann, it.edition, 12)) == "409 split_needed"
+    }
+
+    expect set_cap(it.ann, it.edition, 10, 2).status() == 429
+    expect cast(it.sam, it.mold, 1).status() == 201
+
+    kill()
+    start([])
+    expect set_cap(it.ann, it.edition, 10, 2).status() == 200
   })
 }
 

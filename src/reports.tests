@@ -3,7 +3,7 @@ import tasks
 import server/scenarios
 import ./helpers {
   Foundry, add_mold, added_id, cast, cast_proof, confirm_report, enroll, id_of, record_failure,
-  refusal, registrar, report_mold, with_foundry, withdraw_report,
+  refusal, registrar, report_mold, try_enroll, with_foundry, with_split, withdraw_report,
 }
 
 with scenarios
@@ -140,6 +140,22 @@ test "a withdrawn report stays in the register, and its mold is back in use" {
     reports = it.ann.get("/editions/{it.edition}/reports")
     expect reports.text_at("items.0.status") == "withdrawn"
     expect reports.text_at("items.1.status") == "pending"
+  })
+}
+
+test "a report outlasts its author's token and roles, and others on the staff can withdraw it" {
+  with_split(it => {
+    tia = enroll("Tia", ["staff"])
+    (id, report) = (id_of(tia), added_id(report_mold(tia, it.mold)))
+    expect registrar().delete("/people/{id}/token").status() == 204
+    expect registrar().put("/people/{id}/roles", `{"roles":[]}`).status() == 200
+
+    withdrawn = withdraw_report(it.sam, report)
+    expect withdrawn.status() == 200 and withdrawn.text_at("artist.name") == "Ann"
+    expect withdrawn.text_at("account.by.name") == "Tia"
+    expect withdrawn.text_at("withdrawal.by.name") == "Sam"
+    expect cast(it.sam, it.mold, 1).status() == 201
+    expect refusal(try_enroll("TIA", ["staff"])) == "409 name_taken"
   })
 }
 

@@ -111,6 +111,15 @@ test "a proof that failed at once opens another proof's number" {
   })
 }
 
+test "a proof with no number takes a place, but not the number in its note" {
+  with_split(it => {
+    _ = added_id(it.sam.post("/molds/{it.mold}/proofs", `{"note":"AP 1"}`))
+    expect it.shown("proofs") == `{"cap":4,"total":1,"remaining":3,"highest":4,"next":1}`
+    expect cast_proof(it.sam, it.mold, 1).status() == 201
+    expect it.shown("proofs") == `{"cap":4,"total":2,"remaining":2,"highest":4,"next":2}`
+  })
+}
+
 test "a correction that leaves out the split is refused, even before anything is cast" {
   with_split(it => {
     path = "/editions/{it.edition}"
@@ -167,6 +176,21 @@ test "after casting, asking to remove a split makes no difference" {
     lowered = set_cap(it.ann, unsplit, 10, remove_split: true)
     expect lowered.status() == 200 and lowered.int_at("cap_lowerings.size") == 1
     expect lowered.json_at("cap_lowerings.0").starts_with(`{"from":12,"to":10,"recorded":`)
+  })
+}
+
+test "a split can't be removed after an unstamped failure, even once it has no places for proofs" {
+  with_split(it => {
+    _ = added_id(it.sam.post("/molds/{it.mold}/failures", `{"reason":"Short pour."}`))
+    for cap in [12, 13] {
+      expect refusal(set_cap(it.ann, it.edition, cap, remove_split: true)) == "409 split_needed"
+    }
+
+    lowered = set_cap(it.ann, it.edition, 8, 0)
+    expect lowered.status() == 200 and lowered.int_at("total") == 0
+    expect lowered.int_at("cap_lowerings.size") == 1 and lowered.int_at("run.cap") == 8
+    expect lowered.json_at("proofs") == `{"cap":0,"total":0,"remaining":0,"highest":0}`
+    expect refusal(set_cap(it.ann, it.edition, 8)) == "409 split_needed"
   })
 }
 
