@@ -74,26 +74,84 @@ pub fn State.add_edition(edit self, tx: Tx, id: Str, title: VisibleName, caps: C
   claim @editions.differs_only_at(old @editions, id)
   claim identical(self, State { ..old self, editions: @editions })
   claim if succeeds { @editions.row(id) == result and result.title == title }
-  claim if succeeds {
-    result.cap == caps.cap and result.proof_cap == caps.proof_cap
-  }
+  claim if succeeds { has_caps(result, caps) }
 
   @require_role(tx.user_id, :artist)
   if @edition_count(tx.user_id) >= max_editions_per_artist {
     fail error.conflict("You have too many editions.", code: "too_many_editions")
   }
 
-  Caps { cap, proof_cap } = caps
-  edition = Edition { title, artist: tx.user_id, entered_at: tx.now, cap, proof_cap }
+  edition = Edition.new(title, tx.user_id, tx.now, caps)
   @editions.insert(id, edition)
   edition
+}
+
+pub fn State.correct_cap(edit self, tx: Tx, id: Str, correction: Correction) -> Edition {
+  claim succeeds == (old self).may_correct_cap(tx.user_id, id, correction)
+  claim splits_go_only_when_asked(old self, self, tx.user_id, correction)
+  claim @editions.differs_only_at(old @editions, id)
+  claim identical(self, State { ..old self, editions: @editions })
+  claim if succeeds { @editions.row(id) == result }
+  claim if succeeds { has_caps(result, caps_asked(correction)) }
+
+  @require_role(tx.user_id, :artist)
+  edition = @reviewable_edition(tx.user_id, id)
+  if edition.artist != tx.user_id {
+    fail error.forbidden("Only an edition's artist may set its cap.", code: "not_its_artist")
+  }
+
+  if @has_pieces(id) {
+    @lower_after_casting(tx, id, edition, correction.caps())
+  } else {
+    @correct_before_casting(id, edition, correction)
+  }
+}
+
+// Any cap and split may be set, and the earlier ones aren't kept.
+fn State.correct_before_casting(
+  edit self,
+  id: Str,
+  take edition: Edition,
+  correction: Correction,
+) -> Edition {
+  if correction is :set(caps) { require_split_kept(edition, caps) }
+  corrected = edition.with_caps(correction.caps())
+  @editions.put(id, corrected)
+  corrected
+}
+
+// The cap and the split can only come down, and each change is listed. It's too late to remove a
+// split, so it makes no difference whether the artist asked to.
+fn State.lower_after_casting(
+  edit self,
+  tx: Tx,
+  id: Str,
+  take edition: Edition,
+  caps: Caps,
+) -> Edition {
+  if caps == edition.caps() { return edition }
+  @require_lowering(id, edition, caps)
+
+  lowering = Lowering.new(edition.caps(), caps, sign(tx))
+  var lowered = edition.with_caps(caps)
+  lowered.cap_lowerings.push(lowering)
+  @editions.put(id, lowered)
+  lowered
+}
+
+fn require_split_kept(edition: Edition, caps: Caps) {
+  if edition.proof_cap is not none and caps.proof_cap is none {
+    fail error.conflict("The edition is split, so give its proof_cap.", code: "split_needed")
+  }
 }
 
 const max_lowerings = 10
 
 // Fails unless an edition whose casting has begun may come down to these caps, which aren't its
-// own.
+// own. Clients are told the order of these refusals.
 fn State.require_lowering(self, id: Str, edition: Edition, caps: Caps) {
+  require_split_kept(edition, caps)
+
   if caps.cap > edition.cap {
     fail error.conflict("The cap can't be raised, since casting has begun.", code: "cap_fixed")
   }
@@ -127,46 +185,6 @@ fn State.require_lowering(self, id: Str, edition: Edition, caps: Caps) {
       code: "too_many_lowerings",
     )
   }
-}
-
-// `remove_split` says whether the artist expressly asked for that.
-pub fn State.correct_cap(edit self, tx: Tx, id: Str, caps: Caps, remove_split: Bool) -> Edition {
-  claim succeeds == (old self).may_correct_cap(tx.user_id, id, caps, remove_split)
-  claim splits_go_only_when_asked(old self, self, tx.user_id, remove_split)
-  claim @editions.differs_only_at(old @editions, id)
-  claim identical(self, State { ..old self, editions: @editions })
-  claim if succeeds { @editions.row(id) == result }
-  claim if succeeds {
-    result.cap == caps.cap and result.proof_cap == caps.proof_cap
-  }
-
-  @require_role(tx.user_id, :artist)
-  var edition = @reviewable_edition(tx.user_id, id)
-  if edition.artist != tx.user_id {
-    fail error.forbidden("Only an edition's artist may set its cap.", code: "not_its_artist")
-  }
-
-  Caps { cap, proof_cap } = caps
-  is_cast = @has_pieces(id)
-  if edition.proof_cap is not none and proof_cap is none and (is_cast or not remove_split) {
-    fail error.conflict("The edition is split, so give its proof_cap.", code: "split_needed")
-  }
-
-  if is_cast {
-    if caps == edition.caps() { return edition }
-    @require_lowering(id, edition, caps)
-    edition.cap_lowerings.push(Lowering {
-      from: edition.cap,
-      to: cap,
-      recorded: sign(tx),
-      proof_cap_from: edition.proof_cap,
-      proof_cap_to: proof_cap,
-    })
-  }
-
-  edition = Edition { ..edition, cap, proof_cap }
-  @editions.put(id, edition)
-  edition
 }
 
 // ## Molds

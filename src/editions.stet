@@ -5,7 +5,7 @@ import server/rate
 import server/saved_state { Tx }
 import server/verbs { Verbs }
 import ./paging { Listing, Wanted, listing }
-import ./rows { Cap, Caps, Edition, ProofCap, Series, VisibleName, fits_cap }
+import ./rows { Cap, Caps, Correction, Edition, ProofCap, Series, VisibleName, fits_cap }
 import ./state { database, max_editions_per_artist, State }
 import ./views { Named, SignatureView, named, signature_view }
 
@@ -97,10 +97,12 @@ fn store_if_small(edit tx: Tx, take response: Response) -> Response {
 data NewEdition is Json { title: VisibleName, cap: Cap, proof_cap: ProofCap? }
   where fits_cap(proof_cap, cap), "can't have a proof_cap that's over its cap"
 
+fn NewEdition.caps(self) -> Caps { Caps { cap: @cap, proof_cap: @proof_cap } }
+
 fn add(caller: SignedIn<Text>, request: Request, new: NewEdition) -> Response {
   database.write(request, caller, (state, tx) => {
     id = tx.new_id()
-    edition = state.add_edition(tx, id, new.title, Caps { cap: new.cap, proof_cap: new.proof_cap })
+    edition = state.add_edition(tx, id, new.title, new.caps())
     store_if_small(edit tx, Created(view(state, id, edition)).respond())
   })
 }
@@ -109,17 +111,23 @@ data NewCap is Json { cap: Cap, proof_cap: ProofCap?, remove_split: Bool? }
   where fits_cap(proof_cap, cap), "can't have a proof_cap that's over its cap",
     proof_cap is none or remove_split != true, "can't both have a proof_cap and remove_split"
 
+fn NewCap.correction(self) -> Correction {
+  if @remove_split == true { return :remove_split(@cap) }
+  :set(Caps { cap: @cap, proof_cap: @proof_cap })
+}
+
 // A correction adds no row, but its response is stored for a day under its idempotency key. This
 // bounds those, and still lets an artist correct every cap that they have.
 const corrections = rate.Rate { name: "cap corrections", n: max_editions_per_artist, per: 24h }
 
 fn correct_cap(caller: SignedIn<Text>, request: Request, id: Str, new: NewCap) -> Response {
-  claim before State.correct_cap(remove_split: asked) { asked == (new.remove_split is some(true)) }
+  claim before State.correct_cap(correction: asked) {
+    (asked is :remove_split(_)) == (new.remove_split is some(true))
+  }
 
   rate.enforce(corrections, caller.id)
   database.write(request, caller, (state, tx) => {
-    caps = Caps { cap: new.cap, proof_cap: new.proof_cap }
-    edition = state.correct_cap(tx, id, caps, new.remove_split else false)
+    edition = state.correct_cap(tx, id, new.correction())
     store_if_small(edit tx, http.json_of(200, view(state, id, edition)))
   })
 }

@@ -45,7 +45,7 @@ pub fn refused_read_tells_nothing(
 
 // Each edit that names a row of a register.
 pub type Edit =
-  | correct_cap(caps: Caps, remove_split: Bool)
+  | correct_cap(Correction)
   | add_mold(VisibleName)
   | record_piece(Casting)
   | record_failure(VisibleWords)
@@ -57,7 +57,7 @@ pub type Edit =
 fn State.refusal_of_edit(edit self, tx: Tx, asked: Edit, id: Str, new_id: Str) -> error.Error? {
   {
     match asked {
-      :correct_cap(caps, remove_split) => _ = @correct_cap(tx, id, caps, remove_split)
+      :correct_cap(correction) => _ = @correct_cap(tx, id, correction)
       :add_mold(label) => _ = @add_mold(tx, new_id, id, label)
       :record_piece(casting) => _ = @record_piece(tx, new_id, casting)
       :record_failure(reason) => _ = @record_failure(tx, id, reason)

@@ -42,6 +42,19 @@ pub fn Caps.places(self, series: Series) -> Int? {
   }
 }
 
+// What an artist asks of an edition's caps. Setting caps that have no split never removes one.
+pub type Correction = set(Caps) | remove_split(Cap)
+
+// The caps that the edition has if the correction is accepted.
+pub fn Correction.caps(self) -> Caps {
+  match self {
+    :set(caps) => caps
+    :remove_split(cap) => Caps { cap }
+  }
+}
+
+// An Edition and a Lowering are saved with each cap and split in fields of their own. Edits go
+// through the functions beside them, which take and give a Caps.
 pub data Edition {
   title: Name,
   artist: Text,
@@ -51,7 +64,15 @@ pub data Edition {
   proof_cap: ProofCap? = none,
 } where fits_cap(proof_cap, cap)
 
+pub fn Edition.new(title: Name, artist: Str, entered_at: Moment, caps: Caps) -> Edition {
+  Edition { title, artist, entered_at, cap: caps.cap, proof_cap: caps.proof_cap }
+}
+
 pub fn Edition.caps(self) -> Caps { Caps { cap: @cap, proof_cap: @proof_cap } }
+
+pub fn Edition.with_caps(take self, caps: Caps) -> Edition {
+  Edition { ..self, cap: caps.cap, proof_cap: caps.proof_cap }
+}
 
 // A change to a cap or its split that was made once something had been cast.
 pub data Lowering {
@@ -60,6 +81,16 @@ pub data Lowering {
   recorded: Signature,
   proof_cap_from: ProofCap? = none,
   proof_cap_to: ProofCap? = none,
+}
+
+pub fn Lowering.new(from: Caps, to: Caps, take recorded: Signature) -> Lowering {
+  Lowering {
+    from: from.cap,
+    to: to.cap,
+    recorded,
+    proof_cap_from: from.proof_cap,
+    proof_cap_to: to.proof_cap,
+  }
 }
 
 // Who made an entry, and when.

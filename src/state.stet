@@ -9,8 +9,9 @@ import server/store
 import server/verbs
 import ./paging { Wanted }
 import ./rows {
-  Caps, Casting, Edition, Lowering, Mark, Mold, MoldStatus, Person, Piece, Reinstatement, Report,
-  ReportStatus, Role, Series, Signature, Statement, VisibleName, VisibleWords,
+  Caps, Casting, Correction, Edition, Lowering, Mark, Mold, MoldStatus, Person, Piece,
+  Reinstatement, Report, ReportStatus, Role, Series, Signature, Statement, VisibleName,
+  VisibleWords,
 }
 import ./visible
 

@@ -6,6 +6,17 @@ spec fn State.editions_of(self, artist_id: Str) -> SpecMap<Text, Edition> {
   @editions.contents().filter((_, edition) => edition.artist == artist_id)
 }
 
+spec fn has_caps(edition: Edition, caps: Caps) -> Bool {
+  edition.cap == caps.cap and edition.proof_cap == caps.proof_cap
+}
+
+spec fn caps_asked(correction: Correction) -> Caps {
+  match correction {
+    :set(caps) => caps
+    :remove_split(cap) => Caps { cap, proof_cap: none }
+  }
+}
+
 // An edition's casts and proofs, apart from the failures that are recorded as destroyed.
 spec fn State.surviving(self, edition_id: Str) -> SpecMap<Text, Piece> {
   @pieces.contents().filter((_, piece) => piece.edition == edition_id and piece.failure is none)
@@ -121,20 +132,19 @@ spec fn State.may_correct_cap(
   self,
   person_id: Str,
   edition_id: Str,
-  caps: Caps,
-  remove_split: Bool,
+  correction: Correction,
 ) -> Bool {
   edition = @editions.row(edition_id) else return false
+  caps = caps_asked(correction)
   is_uncast = every id: Text { @pieces.row(id)?.edition != edition_id }
   drops_split = edition.proof_cap is not none and caps.proof_cap is none
-  is_same = caps.cap == edition.cap and caps.proof_cap == edition.proof_cap
   may_lower = @surviving(edition_id).size() <= caps.cap <= edition.cap
     and @may_split(edition_id, edition, caps)
     and edition.cap_lowerings.size < 10
   @works_as(person_id, :artist)
     and edition.artist == person_id
-    and (is_uncast or is_same or may_lower)
-    and (remove_split or not drops_split)
+    and (is_uncast or has_caps(edition, caps) or may_lower)
+    and (correction is :remove_split(_) or not drops_split)
 }
 
 spec fn State.is_label_taken(self, edition_id: Str, label: Str) -> Bool {
@@ -354,12 +364,14 @@ spec fn splits_go_only_when_asked(
   before: State,
   after: State,
   person_id: Str,
-  asked: Bool,
+  correction: Correction,
 ) -> Bool {
   every id: Text, piece_id: Text {
     if before.editions.row(id) is some(was) and was.proof_cap is not none {
       after.editions.row(id)?.proof_cap is not none
-        or (asked and was.artist == person_id and before.pieces.row(piece_id)?.edition != id)
+        or (correction is :remove_split(_)
+          and was.artist == person_id
+          and before.pieces.row(piece_id)?.edition != id)
     }
   }
 }
