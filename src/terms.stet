@@ -1,6 +1,9 @@
-// The terms that claims use, which are said of the rows alone. The rules and the changes both rely
-// on the indexes, and would share a mistake in one. These don't, so a proof would notice it.
+// The terms that claims use. The rules and the changes both rely on the indexes, and would share a
+// mistake in one. The terms are said of the rows, so that a proof would notice it. The one
+// exception is `has_open_number`, which takes a count from an index.
 part of state
+
+// ## Editions, pieces and reports
 
 spec fn State.editions_of(self, artist_id: Str) -> SpecMap<Text, Edition> {
   @editions.contents().filter((_, edition) => edition.artist == artist_id)
@@ -28,16 +31,18 @@ spec fn State.is_within_cap(self, edition_id: Str) -> Bool {
   @surviving(edition_id).size() <= edition.cap
 }
 
-spec fn is_in(series: Series, mark: Mark) -> Bool {
-  match series {
-    :run => mark is :numbered(_)
-    :proofs => mark is :proof | :numbered_proof(_)
+// This is kept apart from `Mark.series`, as `part_cap` is from `Caps.places`, so that a proof
+// would notice a mistake in either.
+spec fn series_of(mark: Mark) -> Series {
+  match mark {
+    :numbered(_) | :unmarked => :run
+    :proof | :numbered_proof(_) => :proofs
   }
 }
 
 spec fn State.surviving_in(self, edition_id: Str, series: Series) -> SpecMap<Text, Piece> {
   @pieces.contents().filter((_, piece) => {
-    piece.edition == edition_id and piece.failure is none and is_in(series, piece.mark)
+    piece.edition == edition_id and piece.failure is none and series_of(piece.mark) == series
   })
 }
 
@@ -121,11 +126,12 @@ spec fn State.may_add_edition(self, person_id: Str) -> Bool {
 
 // Whether these caps have a split that an edition may be given once its casting has begun.
 spec fn State.may_split(self, edition_id: Str, edition: Edition, caps: Caps) -> Bool {
-  proofs = caps.proof_cap else return edition.proof_cap is none
-  run = caps.cap - proofs
-  @surviving_in(edition_id, :run).size() <= run
-    and @surviving_in(edition_id, :proofs).size() <= proofs
-    and if edition.proof_cap is some(had) { proofs <= had and run <= edition.cap - had }
+  proof_cap = caps.proof_cap else return edition.proof_cap is none
+  every series: Series {
+    places = part_cap(caps.cap, proof_cap, series)
+    @surviving_in(edition_id, series).size() <= places
+      and if edition.proof_cap is some(had) { places <= part_cap(edition.cap, had, series) }
+  }
 }
 
 spec fn State.may_correct_cap(
@@ -161,16 +167,24 @@ spec fn State.may_add_mold(self, person_id: Str, edition_id: Str, label: Str) ->
     and not @is_label_taken(edition_id, label)
 }
 
-spec fn State.fits_its_part(self, edition_id: Str, edition: Edition, mark: Mark) -> Bool {
-  proof_cap = edition.proof_cap else return true
-  series: Series = if is_in(:proofs, mark) { :proofs } else { :run }
-  places = part_cap(edition.cap, proof_cap, series)
-  is_open = if number_in(series, mark) is some(number) {
-    // This is the one count that a term takes from an index. It's tested against `failed_through`.
-    number <= places + @failures_through(edition_id, series, number)
-  }
+// Whether one more piece with this mark fits under the edition's cap, and under its part's.
+spec fn State.has_place(self, edition_id: Str, edition: Edition, mark: Mark) -> Bool {
+  series = series_of(mark)
+  @surviving(edition_id).size() + 1 <= edition.cap
+    and if edition.proof_cap is some(proof_cap) {
+      @surviving_in(edition_id, series).size() + 1 <= part_cap(edition.cap, proof_cap, series)
+    }
+}
 
-  @surviving_in(edition_id, series).size() + 1 <= places and is_open
+// Whether this mark's number, if it has one, is no higher than its part's open numbers.
+spec fn State.has_open_number(self, edition_id: Str, edition: Edition, mark: Mark) -> Bool {
+  series = series_of(mark)
+  proof_cap = edition.proof_cap else return true
+  number = number_in(series, mark) else return true
+
+  // A proof can't follow this count in an index, so it's tested against `failed_through`.
+  failures = @failures_through(edition_id, series, number)
+  number <= part_cap(edition.cap, proof_cap, series) + failures
 }
 
 spec fn State.may_record(self, person_id: Str, casting: Casting) -> Bool {
@@ -182,10 +196,12 @@ spec fn State.may_record(self, person_id: Str, casting: Casting) -> Bool {
     :proof | :unmarked => false
   }
 
-  has_place = @surviving(mold.edition).size() + 1 <= edition.cap
-    and @fits_its_part(mold.edition, edition, casting.mark)
-  fits = casting.failure is not none or has_place
-  @works_as(person_id, :staff) and @is_in_use(casting.mold) and not is_repeat and fits
+  fits = @has_place(mold.edition, edition, casting.mark)
+    and @has_open_number(mold.edition, edition, casting.mark)
+  @works_as(person_id, :staff)
+    and @is_in_use(casting.mold)
+    and not is_repeat
+    and (casting.failure is not none or fits)
 }
 
 spec fn State.may_record_failure(self, person_id: Str, piece_id: Str) -> Bool {
@@ -196,17 +212,11 @@ spec fn State.may_record_failure(self, person_id: Str, piece_id: Str) -> Bool {
 spec fn State.may_reinstate(self, person_id: Str, piece_id: Str) -> Bool {
   piece = @pieces.row(piece_id) else return false
   edition = @editions.row(piece.edition) else return false
-  series: Series = if is_in(:proofs, piece.mark) { :proofs } else { :run }
-  has_place = @surviving(piece.edition).size() + 1 <= edition.cap
-    and if edition.proof_cap is some(proof_cap) {
-      @surviving_in(piece.edition, series).size() + 1 <= part_cap(edition.cap, proof_cap, series)
-    }
-
   @works_as(person_id, :staff)
     and piece.failure is not none
     and piece.mark is not :unmarked
     and piece.reinstatements.size < 3
-    and has_place
+    and @has_place(piece.edition, edition, piece.mark)
 }
 
 spec fn State.may_report(self, person_id: Str, mold_id: Str) -> Bool {
@@ -225,7 +235,7 @@ spec fn State.may_withdraw(self, person_id: Str, report_id: Str) -> Bool {
   @works_as(person_id, :staff) and report.outcome is :pending
 }
 
-// ## What holds of all the rows, after every change
+// ## What's true of every state
 
 spec fn State.numbers_are_unique(self) -> Bool {
   every one: Text, other: Text {
@@ -297,6 +307,18 @@ spec fn State.entries_name_enrolled_people(self) -> Bool {
   }
 }
 
+pub proof fn new_state_is_valid() {
+  claim State {}.numbers_are_unique()
+  claim State {}.caps_hold()
+  claim State {}.parts_hold()
+  claim State {}.retirements_are_witnessed()
+  claim State {}.one_report_stands_per_mold()
+  claim State {}.rows_belong_to_their_editions()
+  claim State {}.entries_name_enrolled_people()
+}
+
+// ## What's true of every change
+
 spec fn retired_molds_stay_unused(before: State, after: State) -> Bool {
   every report_id: Text, piece_id: Text {
     if before.reports.row(report_id) is some(report) and report.outcome is :confirmed(_) {
@@ -351,8 +373,9 @@ spec fn parts_over_pieces_never_grow(before: State, after: State) -> Bool {
       if was.proof_cap is some(had) {
         after.editions.row(piece.edition) is some(now)
           and now.proof_cap is some(has)
-          and has <= had
-          and now.cap - has <= was.cap - had
+          and every series: Series {
+            part_cap(now.cap, has, series) <= part_cap(was.cap, had, series)
+          }
       }
     }
   }
@@ -417,14 +440,4 @@ spec fn only_staff_bring_pieces_back(before: State, after: State, person_id: Str
           and latest.reason.signed.by == person_id)
     }
   }
-}
-
-pub proof fn new_state_is_valid() {
-  claim State {}.numbers_are_unique()
-  claim State {}.caps_hold()
-  claim State {}.parts_hold()
-  claim State {}.retirements_are_witnessed()
-  claim State {}.one_report_stands_per_mold()
-  claim State {}.rows_belong_to_their_editions()
-  claim State {}.entries_name_enrolled_people()
 }
