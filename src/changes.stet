@@ -236,11 +236,15 @@ fn State.require_place(self, edition_id: Str, edition: Edition, series: Series) 
 }
 
 // Fails if the edition is split, and this mark's number is above its part's open numbers.
+//
+// The number must never have been issued. No failure bore it then, so `unfailed_through` is its
+// rank among the unfailed numbers, and `highest_open` is the one whose rank is `places`. So the two
+// agree, and deciding by rank spares an accepted piece the search.
 fn State.require_open_number(self, edition_id: Str, edition: Edition, mark: Mark) {
   series = mark.series()
   if edition.caps().places(series) is some(places)
       and mark.number() is some(number)
-      and number - @failures_through(edition_id, series, number) > places {
+      and @unfailed_through(edition_id, series, number) > places {
     highest = @highest_open(edition_id, series, places)
     fail error.conflict("The highest open number is {highest}.", code: "number_too_high")
   }

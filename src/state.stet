@@ -28,6 +28,9 @@ pub State is store.Tables
 
 pub const database = saved_state.Database<State>.new()
 
+// The store promises proofs an index's count only up to this, which no register comes near.
+const max_index_count = 1 << 50
+
 pub data PersonIndexes { name: store.Index<Text>, token_hash: store.Index<Text> }
 
 pub PersonIndexes is store.Indexes<Text, Person> {
@@ -52,7 +55,7 @@ pub EditionIndexes is store.Indexes<Text, Edition> {
 }
 
 fn State.edition_count(self, artist_id: Str) -> Int {
-  claim result == min(@editions_of(artist_id).size(), 1 << 50)
+  claim result == min(@editions_of(artist_id).size(), max_index_count)
 
   @editions.count_by(it => it.artist, artist_id)
 }
@@ -75,6 +78,8 @@ fn State.molds_labeled(self, edition_id: Str, label: Str) -> Int {
   @molds.count_by(it => it.label, (edition_id, visible.name_key(label)))
 }
 
+// A key can't hold a variant, so these hold `Int(series)`, which is its case's position. That's
+// safe even if the cases move, since indexes in memory are made afresh at each start.
 pub data PieceIndexes {
   edition: store.Index<Text>,
   counted: store.Index<Text>,
@@ -107,14 +112,14 @@ fn State.has_pieces(self, edition_id: Str) -> Bool {
 
 // How many of an edition's pieces count against its cap.
 pub fn State.total(self, edition_id: Str) -> Int {
-  claim result == min(@surviving(edition_id).size(), 1 << 50)  // An index counts no further.
+  claim result == min(@surviving(edition_id).size(), max_index_count)
 
   @pieces.count_by(it => it.counted, edition_id)
 }
 
 // How many of them are in this series.
 pub fn State.total_in(self, edition_id: Str, series: Series) -> Int {
-  claim result == min(@surviving_in(edition_id, series).size(), 1 << 50)
+  claim result == min(@surviving_in(edition_id, series).size(), max_index_count)
 
   @pieces.count_by(it => it.counted_in, (edition_id, Int(series)))
 }
@@ -126,33 +131,55 @@ fn State.times_issued(self, edition_id: Str, series: Series, number: Int) -> Int
   @pieces.count_by(it => it.number, (edition_id, Int(series), number))
 }
 
-// How many destroyed failures in this series bore a number up to `last`. This visits no rows.
+// How many of this series' numbers up to `last` are in the index. This visits no rows.
+inline fn State.count_through(
+  self,
+  index: pure fn(PieceIndexes) -> store.Index<(Text, Int, Int)>,
+  edition_id: Str,
+  series: Series,
+  last: Int,
+) -> Int {
+  numbers = @pieces.all_by(index).under((edition_id, Int(series)))
+  numbers.through((edition_id, Int(series), last)).count()
+}
+
+// How many numbers up to `last` this series has issued.
+fn State.issued_through(self, edition_id: Str, series: Series, last: Int) -> Int {
+  @count_through(it => it.number, edition_id, series, last)
+}
+
+// How many numbers up to `last` were borne by this series' destroyed failures.
 fn State.failures_through(self, edition_id: Str, series: Series, last: Int) -> Int {
   // The store promises proofs nothing about the count of a range in an index.
   tested claim result == @failed_through(edition_id, series, last).size()
 
-  failures = @pieces.all_by(it => it.failed_number).under((edition_id, Int(series)))
-  failures.through((edition_id, Int(series), last)).count()
+  @count_through(it => it.failed_number, edition_id, series, last)
 }
 
-// A part's highest open number, or 0 if it has no places. That's `places`, plus one for each
-// failure below it.
+// How many of the numbers from 1 to `last` no destroyed failure bore. No two failures share a
+// number, so this never falls as `last` rises.
+fn State.unfailed_through(self, edition_id: Str, series: Series, last: Int) -> Int {
+  last - @failures_through(edition_id, series, last)
+}
+
+// A part's highest open number, or 0 if it has no places. That's the first number at which
+// `unfailed_through` reaches `places`.
 pub fn State.highest_open(self, edition_id: Str, series: Series, places: Int) -> Int {
+  // Each failure puts it at most one further above `places`. A binary search is valid because the
+  // count never falls, so it's short of `places` at every number below that one, and none above.
   failures = @failures_through(edition_id, series, Int.max_value())
   places + failures.partition_point(
-    extra => @failures_through(edition_id, series, places + extra) > extra
+    extra => @unfailed_through(edition_id, series, places + extra) < places
   )
 }
 
 // The lowest number that this series has never issued.
 pub fn State.next_number(self, edition_id: Str, series: Series) -> Int {
+  // Numbers start at 1 and are never repeated, so n of them are issued through n just when there's
+  // no gap up to n. A binary search is valid because that's true below the first gap, and false
+  // from there on.
   issued = @issued_through(edition_id, series, Int.max_value())
   1 + issued.partition_point(i => @issued_through(edition_id, series, i + 1) == i + 1)
-}
-
-fn State.issued_through(self, edition_id: Str, series: Series, last: Int) -> Int {
-  issued = @pieces.all_by(it => it.number).under((edition_id, Int(series)))
-  issued.through((edition_id, Int(series), last)).count()
 }
 
 pub data ReportIndexes {
