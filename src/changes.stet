@@ -290,8 +290,8 @@ pub fn State.record_piece(edit self, tx: Tx, id: Str, casting: Casting) -> Piece
   }
 
   @pieces.insert(id, piece)
-  proof one_piece_adds_at_most_one(old self, self, id, piece.edition)
-  proof one_piece_adds_at_most_one_to_a_part(old self, self, id, piece.edition, series)
+  proof one_piece_adds_at_most_one(old self, self, id, piece.edition, :whole)
+  proof one_piece_adds_at_most_one(old self, self, id, piece.edition, :one_part(series))
   piece
 }
 
@@ -344,13 +344,14 @@ pub fn State.reinstate(edit self, tx: Tx, id: Str, reason: VisibleWords) -> Piec
   }
 
   edition = @editions.get(piece.edition) else panic("every piece has an edition")
-  @require_place(piece.edition, edition, piece.mark.series())
+  series = piece.mark.series()
+  @require_place(piece.edition, edition, series)
 
   piece.reinstatements.push(Reinstatement { failure, reason: statement(tx, reason) })
   piece.failure = none
   @pieces.put(id, piece)
-  proof one_piece_adds_at_most_one(old self, self, id, piece.edition)
-  proof one_piece_adds_at_most_one_to_a_part(old self, self, id, piece.edition, piece.mark.series())
+  proof one_piece_adds_at_most_one(old self, self, id, piece.edition, :whole)
+  proof one_piece_adds_at_most_one(old self, self, id, piece.edition, :one_part(series))
   piece
 }
 

@@ -253,7 +253,6 @@ pub State is saved_state.Stored {
       proved require if before.numbers_are_unique() { after.numbers_are_unique() }
       proof caps_are_kept(before, after)
       proved require if before.caps_hold() { after.caps_hold() }
-      proof parts_are_kept(before, after)
       proved require if before.parts_hold() { after.parts_hold() }
       proved require if before.retirements_are_witnessed() { after.retirements_are_witnessed() }
       proved require if before.one_report_stands_per_mold() { after.one_report_stands_per_mold() }
