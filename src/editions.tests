@@ -1,9 +1,9 @@
-import json
 import tasks
 import server/scenarios { TestClient, kill, start }
 import ./helpers {
-  Foundry, add_edition, add_mold, added_id, cast, cast_proof, confirm_report, enroll, id_of,
-  record_failure, refusal, registrar, report_mold, set_cap, with_foundry, with_server,
+  Foundry, add_edition, add_mold, added_id, cast, cast_proof, confirm_report, enroll, fail_at_once,
+  id_of, record_failure, refusal, registrar, report_mold, set_cap, try_add_edition, with_foundry,
+  with_key, with_server,
 }
 
 with scenarios
@@ -11,7 +11,7 @@ with scenarios
 test "an artist enters an edition with its cap" {
   with_server(() => {
     ann = enroll("Ann", ["artist"])
-    added = ann.post("/editions", `{"title":"Heron","cap":8}`)
+    added = try_add_edition(ann, 8)
     expect added.status() == 201
     shown = ann.get("/editions/{added.text_at("id")}")
     expect shown.body == added.body
@@ -42,7 +42,7 @@ test "a cap is a whole number from 1 up" {
 test "only an artist enters an edition" {
   with_server(() => {
     for client in [enroll("Dee", ["staff", "witness"]), registrar()] {
-      expect refusal(client.post("/editions", `{"title":"Heron","cap":8}`)) == "403 wrong_role"
+      expect refusal(try_add_edition(client, 8)) == "403 wrong_role"
     }
   })
 }
@@ -67,20 +67,20 @@ test "an artist sees their own editions, and staff see them all" {
 
 test "someone who loses a role can't see its rows, even by repeating a request" {
   with_server(() => {
-    ann = enroll("Ann", ["artist"]).with_header("idempotency-key", "first")
+    ann = with_key(enroll("Ann", ["artist"]), "first")
     edition = add_edition(ann, 8)
     expect add_edition(ann, 8) == edition
 
     expect registrar().put("/people/{id_of(ann)}/roles", `{"roles":[]}`).status() == 200
     expect ann.get("/editions/{edition}").status() == 404
-    expect refusal(ann.post("/editions", `{"title":"Heron","cap":8}`)) == "409 already_done"
+    expect refusal(try_add_edition(ann, 8)) == "409 already_done"
   })
 }
 
 test "an artist who repeats another's idempotency key isn't sent their edition" {
   with_server(() => {
-    ann = enroll("Ann", ["artist"]).with_header("idempotency-key", "first")
-    bo = enroll("Bo", ["artist"]).with_header("idempotency-key", "first")
+    ann = with_key(enroll("Ann", ["artist"]), "first")
+    bo = with_key(enroll("Bo", ["artist"]), "first")
     (anns, bos) = (add_edition(ann, 8), add_edition(bo, 8))
     expect anns != bos and bo.get("/editions/{bos}").text_at("artist.name") == "Bo"
   })
@@ -88,13 +88,12 @@ test "an artist who repeats another's idempotency key isn't sent their edition" 
 
 test "the artist can correct the cap, but can't raise it once something is cast" {
   with_foundry(cap: 80, it => {
-    path = "/editions/{it.edition}/cap"
-    expect it.ann.put(path, `{"cap":8}`).int_at("remaining") == 8
+    expect set_cap(it.ann, it.edition, 8).int_at("remaining") == 8
 
     first = added_id(cast(it.sam, it.mold, 1))
-    expect refusal(it.ann.put(path, `{"cap":9}`)) == "409 cap_fixed"
+    expect refusal(set_cap(it.ann, it.edition, 9)) == "409 cap_fixed"
     expect record_failure(it.sam, first).status() == 200
-    expect refusal(it.ann.put(path, `{"cap":9}`)) == "409 cap_fixed"
+    expect refusal(set_cap(it.ann, it.edition, 9)) == "409 cap_fixed"
     expect it.ann.get("/editions/{it.edition}").int_at("cap") == 8
   })
 }
@@ -145,7 +144,7 @@ test "a cap comes down as far as the total, and binds at once" {
 
 test "a failure that was destroyed at once counts as casting, but not toward the total" {
   with_foundry(cap: 80, it => {
-    _ = added_id(it.sam.post("/molds/{it.mold}/failures", `{"reason":"Short pour."}`))
+    _ = added_id(fail_at_once(it.sam, it.mold))
     expect refusal(set_cap(it.ann, it.edition, 81)) == "409 cap_fixed"
     expect set_cap(it.sam, it.edition, 8).status() == 403
     expect set_cap(enroll("Bea", ["artist"]), it.edition, 8).status() == 404
@@ -171,10 +170,10 @@ test "a cap can be lowered when every mold is retired, and binds the next mold" 
 test "nobody else can correct the cap" {
   with_foundry(cap: 8, it => {
     if each(false, true) { _ = added_id(cast(it.sam, it.mold, 1)) }
-    path = "/editions/{it.edition}/cap"
-    expect refusal(it.sam.put(path, `{"cap":9}`)) == "403 wrong_role"
-    expect refusal(enroll("Bo", ["artist"]).put(path, `{"cap":9}`)) == "404 not_found"
-    expect refusal(enroll("Cy", ["artist", "staff"]).put(path, `{"cap":9}`)) == "403 not_its_artist"
+    expect refusal(set_cap(it.sam, it.edition, 9)) == "403 wrong_role"
+    expect refusal(set_cap(enroll("Bo", ["artist"]), it.edition, 9)) == "404 not_found"
+    expect refusal(set_cap(enroll("Cy", ["artist", "staff"]), it.edition, 9))
+      == "403 not_its_artist"
   })
 }
 
@@ -183,7 +182,7 @@ test "a cap that's lowered while staff are casting is never exceeded" {
     (corrected, casts) = simulate(
       only: [],
       () => tasks.all(
-        () => it.ann.put("/editions/{it.edition}/cap", `{"cap":1}`).status(),
+        () => set_cap(it.ann, it.edition, 1).status(),
         () => tasks.map_index(2, i => cast(it.sam, it.mold, i + 1).status()),
       ),
     )
@@ -214,7 +213,7 @@ test "a lowering that's retried gets its first response, even after another cast
   with_foundry(cap: 80, it => {
     _ = added_id(cast(it.sam, it.mold, 1))
     for cap in reverse 76..80 { expect set_cap(it.ann, it.edition, cap).status() == 200 }
-    retrying = it.ann.with_header("idempotency-key", "fifth")
+    retrying = with_key(it.ann, "fifth")
     first = set_cap(retrying, it.edition, 75)
     _ = added_id(cast(it.sam, it.mold, 2))
     expect first.status() == 200 and set_cap(retrying, it.edition, 75).body == first.body
@@ -224,11 +223,10 @@ test "a lowering that's retried gets its first response, even after another cast
 test "a response that lowerings have made too large isn't stored, but its retry records nothing" {
   with_foundry(cap: 1, it => {
     artist = enroll("🗿".repeat(200), ["artist"])
-    new_edition = json.object().put("title", "🗿".repeat(200)).put("cap", 90).finish()
-    edition = added_id(artist.post("/editions", new_edition))
+    edition = add_edition(artist, 90, title: "🗿".repeat(200))
     _ = added_id(cast(it.sam, add_mold(it.sam, edition), 1))
 
-    retrying = artist.with_header("idempotency-key", "first")
+    retrying = with_key(artist, "first")
     lowered = set_cap(retrying, edition, 8)
     expect refusal(set_cap(retrying, edition, 8)) == "409 already_done"
     expect artist.get("/editions/{edition}").body == lowered.body
@@ -244,7 +242,7 @@ fn send_twice(
   key: Str,
   send: fn(TestClient) -> scenarios.Reply,
 ) -> scenarios.Reply {
-  retrying = artist.with_header("idempotency-key", key)
+  retrying = with_key(artist, key)
   (first, retry) = (send(retrying), send(retrying))
   expect first.status() is 200 | 201
   if first.body.size <= 1_000 {
@@ -258,9 +256,7 @@ fn send_twice(
 
 // Retries each kind of write that an artist has, and returns the size of the first response.
 fn Foundry.retry_each_write(self, artist: TestClient, title: Str, proof_cap: Int?) -> Int {
-  fields = json.object().put("title", title).put("cap", 12)
-  body = (if proof_cap is some(places) { fields.put("proof_cap", places) } else { fields }).finish()
-  entered = send_twice(artist, "enter", client => client.post("/editions", body))
+  entered = send_twice(artist, "enter", client => try_add_edition(client, 12, proof_cap, title))
   edition = added_id(entered)
   _ = send_twice(artist, "correct", client => set_cap(client, edition, 11, proof_cap))
   _ = added_id(cast(@sam, add_mold(@sam, edition), 1))

@@ -3,14 +3,12 @@ import tasks
 import server/scenarios { Reply, move_clock, power_loss, set_disk_fault, start, wait }
 import ./helpers {
   Foundry, added_id, cast, cast_proof, confirm_report, id_of, record_failure, refusal, registrar,
-  report_mold, with_foundry,
+  report_mold, with_foundry, with_key,
 }
 
 with scenarios
 
-fn Foundry.send_proof(self, i: Int) -> Reply {
-  cast_proof(@sam.with_header("idempotency-key", "proof-{i}"), @mold)
-}
+fn Foundry.send_proof(self, i: Int) -> Reply { cast_proof(with_key(@sam, "proof-{i}"), @mold) }
 
 test "whatever fails, an acknowledged proof is kept, and retries neither repeat it nor pass the cap" {
   set_time_limit(2m)

@@ -7,7 +7,11 @@ const registrar_token = "the-registrars-long-token"
 
 pub fn with_server(scene: fn()) { with_saved_data([], scene) }
 
-pub fn with_saved_data(files: [(Str, [u8])], scene: fn()) {
+// `folder` has the name and the bytes of each file in the server's data folder.
+pub fn with_saved_data(folder: [(Str, [u8])], scene: fn()) {
+  paths = folder.map(((name, _)) => "data/{name}")
+  var files = List<(Str, [u8])>()
+  for at, (_, bytes) in folder { files.push((paths[at], bytes)) }
   scenarios.run(main.main, settings: ["REGISTRAR_TOKEN={registrar_token}"], files: files, scene)
 }
 
@@ -36,15 +40,25 @@ pub fn added_id(reply: Reply) -> Text {
   reply.text_at("id")
 }
 
-data NewEdition is Json { title: Text = "Heron", cap: Int, proof_cap: Int? }
+data NewEdition is Json { title: Text, cap: Int, proof_cap: Int? }
 data NewCap is Json { cap: Int, proof_cap: Int?, remove_split: Bool? }
 
-pub fn try_add_edition(artist: TestClient, cap: Int, proof_cap: Int? = none) -> Reply {
-  artist.post("/editions", json.encode(NewEdition { cap, proof_cap }))
+pub fn try_add_edition(
+  artist: TestClient,
+  cap: Int,
+  proof_cap: Int? = none,
+  title: Str = "Heron",
+) -> Reply {
+  artist.post("/editions", json.encode(NewEdition { title, cap, proof_cap }))
 }
 
-pub fn add_edition(artist: TestClient, cap: Int, proof_cap: Int? = none) -> Text {
-  added_id(try_add_edition(artist, cap, proof_cap))
+pub fn add_edition(
+  artist: TestClient,
+  cap: Int,
+  proof_cap: Int? = none,
+  title: Str = "Heron",
+) -> Text {
+  added_id(try_add_edition(artist, cap, proof_cap, title))
 }
 
 pub fn set_cap(
@@ -74,10 +88,16 @@ pub fn cast_proof(staff: TestClient, mold: Str, number: Int? = none) -> Reply {
   staff.post("/molds/{mold}/proofs", body.finish())
 }
 
-// Records a failure that was destroyed at once. `field` is "number" or "proof_number".
-pub fn fail_at_once(staff: TestClient, mold: Str, field: Str, number: Int) -> Reply {
-  body = json.object().put("reason", "Short pour.").put(field, number).finish()
-  staff.post("/molds/{mold}/failures", body)
+data FailedCast is Json { reason: Text = "Short pour.", number: Int?, proof_number: Int? }
+
+// Records a failure that was destroyed at once. With neither number, it was never stamped.
+pub fn fail_at_once(
+  staff: TestClient,
+  mold: Str,
+  number: Int? = none,
+  proof_number: Int? = none,
+) -> Reply {
+  staff.post("/molds/{mold}/failures", json.encode(FailedCast { number, proof_number }))
 }
 
 pub fn record_failure(

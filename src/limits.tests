@@ -56,16 +56,14 @@ test "other texts have 1 to 4,000 characters" {
 
 test "caps and numbers run from 1 to 1,000,000,000" {
   with_foundry(cap: 1, it => {
-    (cap, failures) = ("/editions/{it.edition}/cap", "/molds/{it.mold}/failures")
     for beyond in [0, 1_000_000_001] {
-      expect it.ann.put(cap, json.object().put("cap", beyond).finish()).status() == 400
-      failed = json.object().put("reason", "Short pour.").put("number", beyond).finish()
-      expect it.sam.post(failures, failed).status() == 400
-      expect fail_at_once(it.sam, it.mold, "proof_number", beyond).status() == 400
+      expect set_cap(it.ann, it.edition, beyond).status() == 400
+      expect fail_at_once(it.sam, it.mold, number: beyond).status() == 400
+      expect fail_at_once(it.sam, it.mold, proof_number: beyond).status() == 400
       expect cast_proof(it.sam, it.mold, beyond).status() == 400
     }
 
-    expect it.ann.put(cap, `{"cap":1000000000}`).int_at("cap") == 1_000_000_000
+    expect set_cap(it.ann, it.edition, 1_000_000_000).int_at("cap") == 1_000_000_000
     mold = add_mold(it.sam, add_edition(it.ann, 1_000_000_000))
     expect cast(it.sam, mold, 1_000_000_000).int_at("number") == 1_000_000_000
     expect cast_proof(it.sam, mold, 1_000_000_000).int_at("number") == 1_000_000_000
@@ -75,7 +73,7 @@ test "caps and numbers run from 1 to 1,000,000,000" {
 test "a part may have all of the largest cap, though a failure then opens a number too large to give" {
   with_foundry(cap: 1_000_000_000, proof_cap: 1_000_000_000, it => {
     expect cast_proof(it.sam, it.mold, 1_000_000_000).status() == 201
-    expect fail_at_once(it.sam, it.mold, "proof_number", 1).status() == 201
+    expect fail_at_once(it.sam, it.mold, proof_number: 1).status() == 201
     edition = it.ann.get("/editions/{it.edition}")
     expect edition.int_at("proofs.highest") == 1_000_000_001 and edition.int_at("proofs.next") == 2
     expect cast_proof(it.sam, it.mold, 1_000_000_001).status() == 400

@@ -5,7 +5,7 @@ import server/request_search
 import server/scenarios { TestClient, run_command, served_routes, wait }
 import ./helpers {
   add_edition, add_mold, added_id, cast, confirm_report, enroll, record_failure, registrar,
-  reinstate, set_cap, with_server, withdraw_report,
+  reinstate, set_cap, with_key, with_server, withdraw_report,
 }
 
 with scenarios
@@ -35,7 +35,7 @@ fn set_up_artist(name: Str) -> Customer {
   expect confirm_report(witness, report).status() == 200
   _ = add_named(founder, "/molds/{molds[2]}/reports", "account", name)
 
-  expect artist.put("/editions/{add_edition(artist, 5)}/cap", `{"cap":1}`).status() == 200
+  expect set_cap(artist, add_edition(artist, 5), 1).status() == 200
   expect set_cap(artist, add_edition(artist, 5, 2), 4, 1).status() == 200
   Customer {
     people: [artist],
@@ -79,8 +79,7 @@ test "no route lets an artist store without limit" {
       artist = if pattern.contains(":id") { ann } else { bo }  // Ann has used one of her quota.
       var done = 0, status = 0
       while done <= 10_000 {
-        status =
-          artist.with_header("idempotency-key", "{path}-{done}").call(method, path, body).status()
+        status = with_key(artist, "{path}-{done}").call(method, path, body).status()
         if status >= 400 { break }
         done += 1
       }
@@ -92,9 +91,9 @@ test "no route lets an artist store without limit" {
 
     // Ann's limit is hers alone, and only lasts a day.
     bos = bo.get("/editions").text_at("items.0.id")
-    expect bo.put("/editions/{bos}/cap", `{"cap":9}`).status() == 200
+    expect set_cap(bo, bos, 9).status() == 200
     wait(25h)
-    expect ann.put("/editions/{edition}/cap", `{"cap":9}`).status() == 200
+    expect set_cap(ann, edition, 9).status() == 200
   })
 }
 

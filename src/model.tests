@@ -235,9 +235,7 @@ fn Person.send(self, path: Str, field: Str, text: Str) -> Reply {
 }
 
 fn Model.add_edition(edit self, by: Person, title: Str, cap: Int, proof_cap: Int? = none) {
-  fields = json.object().put("title", title).put("cap", cap)
-  body = if proof_cap is some(places) { fields.put("proof_cap", places) } else { fields }
-  reply = by.client.post("/editions", body.finish())
+  reply = helpers.try_add_edition(by.client, cap, proof_cap, title)
   if not by.is_done(reply, "artist", [], 201) { return }
 
   (id, entered_at) = (reply.text_at("id"), time_at(reply, "entered_at"))

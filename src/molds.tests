@@ -10,7 +10,7 @@ with scenarios
 test "staff record an edition's molds, and its artist reviews them" {
   with_foundry(cap: 2, it => {
     _ = add_mold(it.sam, add_edition(it.ann, 5))
-    added = it.sam.post("/editions/{it.edition}/molds", `{"label":"Spare"}`)
+    added = try_add_mold(it.sam, it.edition, "Spare")
     expect added.status() == 201 and added.text_at("recorded.by.name") == "Sam"
 
     molds = it.ann.get("/editions/{it.edition}/molds")
@@ -21,10 +21,9 @@ test "staff record an edition's molds, and its artist reviews them" {
 
 test "a mold needs an edition, and only staff record one" {
   with_foundry(cap: 2, it => {
-    expect it.sam.post("/editions/nothing/molds", `{"label":"Spare"}`).status() == 404
+    expect try_add_mold(it.sam, "nothing", "Spare").status() == 404
     for client in [it.ann, it.wes] {
-      expect refusal(client.post("/editions/{it.edition}/molds", `{"label":"Spare"}`))
-        == "403 wrong_role"
+      expect refusal(try_add_mold(client, it.edition, "Spare")) == "403 wrong_role"
     }
   })
 }

@@ -50,17 +50,16 @@ test "proofs have a series of their own, in which a number is issued once" {
 
 test "a proof that failed at once is listed as a proof, and uses up its number" {
   with_foundry(cap: 8, it => {
-    failed = fail_at_once(it.sam, it.mold, "proof_number", 1)
+    failed = fail_at_once(it.sam, it.mold, proof_number: 1)
     expect failed.status() == 201 and failed.text_at("failure.text") == "Short pour."
     expect failed.text_at("kind") == "proof" and failed.int_at("number") == 1
     expect it.ann.get("/editions/{it.edition}/pieces").json_at("items.0") == failed.body
 
     expect refusal(cast_proof(it.sam, it.mold, 1)) == "409 number_taken"
-    expect refusal(fail_at_once(it.sam, it.mold, "proof_number", 1)) == "409 number_taken"
+    expect refusal(fail_at_once(it.sam, it.mold, proof_number: 1)) == "409 number_taken"
     expect cast(it.sam, it.mold, 1).status() == 201
 
-    both = `{"reason":"Short pour.","number":2,"proof_number":2}`
-    expect it.sam.post("/molds/{it.mold}/failures", both).status() == 400
+    expect fail_at_once(it.sam, it.mold, number: 2, proof_number: 2).status() == 400
   })
 }
 
@@ -130,14 +129,12 @@ test "a destroyed proof frees one place, however often that's recorded" {
 
 test "a cast that failed at once isn't counted, but uses up any number that it bore" {
   with_foundry(cap: 1, it => {
-    failures = "/molds/{it.mold}/failures"
-    expect it.sam.post(failures, `{"reason":"Short pour.","number":1}`).status() == 201
+    expect fail_at_once(it.sam, it.mold, number: 1).status() == 201
     expect refusal(cast(it.sam, it.mold, 1)) == "409 number_taken"
     expect cast(it.sam, it.mold, 2).status() == 201
-    expect refusal(it.sam.post(failures, `{"reason":"Short pour.","number":2}`))
-      == "409 number_taken"
+    expect refusal(fail_at_once(it.sam, it.mold, number: 2)) == "409 number_taken"
 
-    unmarked = it.sam.post(failures, `{"reason":"Short pour."}`)
+    unmarked = fail_at_once(it.sam, it.mold)
     expect unmarked.status() == 201 and unmarked.text_at("kind") == "unmarked"
     expect it.ann.get("/editions/{it.edition}").int_at("total") == 1
   })
@@ -147,7 +144,7 @@ test "a failure needs a piece, a reason and someone on the staff" {
   with_foundry(cap: 1, it => {
     piece = added_id(cast(it.sam, it.mold, 1))
     expect record_failure(it.sam, "nothing").status() == 404
-    expect it.sam.post("/pieces/{piece}/failure", `{"reason":" "}`).status() == 400
+    expect record_failure(it.sam, piece, " ").status() == 400
     for client in [it.ann, it.wes] {
       expect refusal(record_failure(client, piece)) == "403 wrong_role"
     }

@@ -71,9 +71,9 @@ test "a reinstated piece counts in its part, and its failure no longer opens a n
 
 test "a piece that failed at once is reinstated with any number, unless it was never stamped" {
   with_split(it => {
-    high = added_id(fail_at_once(it.sam, it.mold, "number", 20))
-    proof = added_id(fail_at_once(it.sam, it.mold, "proof_number", 1))
-    unmarked = added_id(it.sam.post("/molds/{it.mold}/failures", `{"reason":"Short pour."}`))
+    high = added_id(fail_at_once(it.sam, it.mold, number: 20))
+    proof = added_id(fail_at_once(it.sam, it.mold, proof_number: 1))
+    unmarked = added_id(fail_at_once(it.sam, it.mold))
 
     for piece in [high, proof] { expect reinstate(it.sam, piece).status() == 200 }
     expect refusal(reinstate(it.sam, unmarked)) == "409 unmarked_piece"
@@ -169,7 +169,7 @@ test "a piece whose place was filled isn't reinstated until there's room" {
 
 test "a piece isn't reinstated into a full part, though the edition has room" {
   with_foundry(cap: 2, proof_cap: 1, it => {
-    (first, proof) = (it.failed_cast(1), added_id(fail_at_once(it.sam, it.mold, "proof_number", 1)))
+    (first, proof) = (it.failed_cast(1), added_id(fail_at_once(it.sam, it.mold, proof_number: 1)))
     second = added_id(cast(it.sam, it.mold, 2))
     expect refusal(reinstate(it.sam, first)) == "409 run_full"
     _ = added_id(cast_proof(it.sam, it.mold))
@@ -199,7 +199,7 @@ test "a piece that could never be reinstated is told why, even in a full edition
       expect record_failure(it.sam, worn).status() == 200
     }
 
-    unmarked = added_id(it.sam.post("/molds/{it.mold}/failures", `{"reason":"Short pour."}`))
+    unmarked = added_id(fail_at_once(it.sam, it.mold))
     sound = added_id(cast(it.sam, it.mold, 2))
     expect refusal(reinstate(it.sam, sound)) == "409 not_destroyed"
     expect refusal(reinstate(it.sam, unmarked)) == "409 unmarked_piece"

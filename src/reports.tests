@@ -2,8 +2,9 @@ import json
 import tasks
 import server/scenarios
 import ./helpers {
-  Foundry, add_mold, added_id, cast, cast_proof, confirm_report, enroll, id_of, record_failure,
-  refusal, registrar, report_mold, try_enroll, with_foundry, with_split, withdraw_report,
+  Foundry, add_edition, add_mold, added_id, cast, cast_proof, confirm_report, enroll, fail_at_once,
+  id_of, record_failure, refusal, registrar, report_mold, try_enroll, with_foundry, with_split,
+  withdraw_report,
 }
 
 with scenarios
@@ -16,7 +17,7 @@ fn Foundry.mold_status(self) -> Text {
 fn Foundry.expect_no_casting(self, expected: Str) {
   expect refusal(cast(@sam, @mold, 2)) == expected
   expect refusal(cast_proof(@sam, @mold)) == expected
-  expect refusal(@sam.post("/molds/{@mold}/failures", `{"reason":"Short pour."}`)) == expected
+  expect refusal(fail_at_once(@sam, @mold)) == expected
 }
 
 test "a mold is retired once a witness confirms its destruction" {
@@ -45,8 +46,7 @@ test "a report names its edition's artist, so a witness can tell two artists' mo
       2,
       i => json.object().put("id", id_of(artists[i])).put("name", ["Ann", "Bea"][i]).finish(),
     )
-    editions =
-      artists.map(artist => added_id(artist.post("/editions", `{"title":"Untitled","cap":8}`)))
+    editions = artists.map(artist => add_edition(artist, 8, title: "Untitled"))
     made = editions.map(edition => report_mold(it.sam, add_mold(it.sam, edition, "Mold 1")))
     pending = it.wes.get("/reports/pending")
     confirmed = confirm_report(it.wes, added_id(made[1]))

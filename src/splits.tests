@@ -46,7 +46,7 @@ test "a part may have no places" {
 test "a full part takes a failure, and a destroyed piece frees a place in its own part alone" {
   with_foundry(cap: 3, proof_cap: 1, it => {
     (first, proof) = (added_id(cast(it.sam, it.mold, 1)), added_id(cast_proof(it.sam, it.mold)))
-    expect fail_at_once(it.sam, it.mold, "proof_number", 88).status() == 201
+    expect fail_at_once(it.sam, it.mold, proof_number: 88).status() == 201
     expect record_failure(it.sam, first).status() == 200
     expect refusal(cast_proof(it.sam, it.mold, 88)) == "409 number_taken"
     expect refusal(cast_proof(it.sam, it.mold)) == "409 proofs_full"
@@ -83,13 +83,11 @@ test "a failure opens another number only if it bore an open one" {
     expect refusal(cast(it.sam, it.mold, 3)) == "409 number_taken"
     expect refusal(cast(it.sam, it.mold, 10)) == "409 number_too_high"
 
-    for number in [88, 10] {
-      expect fail_at_once(it.sam, it.mold, "number", number).status() == 201
-    }
+    for number in [88, 10] { expect fail_at_once(it.sam, it.mold, number).status() == 201 }
 
     expect refusal(cast(it.sam, it.mold, 11)) == "409 number_too_high"
     expect it.shown("run.highest") == "9" and it.shown("proofs.highest") == "4"
-    expect fail_at_once(it.sam, it.mold, "number", 9).status() == 201
+    expect fail_at_once(it.sam, it.mold, number: 9).status() == 201
     expect it.shown("run.highest") == "11" and it.shown("run.next") == "11"
 
     kill()
@@ -102,7 +100,7 @@ test "a failure opens another number only if it bore an open one" {
 
 test "a proof that failed at once opens another proof's number" {
   with_split(it => {
-    expect fail_at_once(it.sam, it.mold, "proof_number", 1).status() == 201
+    expect fail_at_once(it.sam, it.mold, proof_number: 1).status() == 201
     expect it.shown("proofs") == `{"cap":4,"total":0,"remaining":4,"highest":5,"next":2}`
     expect refusal(cast_proof(it.sam, it.mold, 1)) == "409 number_taken"
     expect cast_proof(it.sam, it.mold, 5).status() == 201
@@ -181,7 +179,7 @@ test "after casting, asking to remove a split makes no difference" {
 
 test "a split can't be removed after an unstamped failure, even once it has no places for proofs" {
   with_split(it => {
-    _ = added_id(it.sam.post("/molds/{it.mold}/failures", `{"reason":"Short pour."}`))
+    _ = added_id(fail_at_once(it.sam, it.mold))
     for cap in [12, 13] {
       expect refusal(set_cap(it.ann, it.edition, cap, remove_split: true)) == "409 split_needed"
     }

@@ -1,4 +1,5 @@
-// Runs the server on data that an earlier version saved.
+// Runs the server on data that an earlier version saved. The zeros after each journal have been
+// cut off.
 import server/scenarios { TestClient, as_user, kill, start }
 import ./helpers {
   cast, cast_proof, refusal, registrar, reinstate, set_cap, try_add_mold, try_enroll,
@@ -7,12 +8,10 @@ import ./helpers {
 
 with scenarios
 
-// The build at commit 8631c80 wrote these files, and the zeros after the journal were then cut off.
+// The build at commit 8631c80 wrote this folder.
 // Ann's edition has a cap of 80 and two molds called "Rubber A". Sam reported the first one
 // destroyed, and Wes confirmed that.
-const first_file: [u8] = embed "../test/saved_twins/state.0"
-const journal: [u8] = embed "../test/saved_twins/state.1"
-const journal_end: [u8] = embed "../test/saved_twins/state.end"
+const saved_twins = embed "../test/saved_twins/"
 
 // Gives a new token to the person who has this place in the registrar's list.
 fn sign_in(at: Int) -> TestClient {
@@ -22,12 +21,7 @@ fn sign_in(at: Int) -> TestClient {
 }
 
 test "molds that were saved with one label stay separate, and that label is taken" {
-  files: List<(Str, [u8])> = [
-    ("data/state.0", first_file),
-    ("data/state.1", journal),
-    ("data/state.end", journal_end),
-  ]
-  with_saved_data(files, () => {
+  with_saved_data(saved_twins, () => {
     sam = sign_in(1)
     edition = sam.get("/editions").text_at("items.0.id")
     expect sam.get("/editions/{edition}").json_at("cap_lowerings") == "[]"
@@ -41,20 +35,13 @@ test "molds that were saved with one label stay separate, and that label is take
   })
 }
 
-// The build at commit 058970c wrote these files, and the zeros after the journal were then cut off.
+// The build at commit 058970c wrote this folder.
 // Ann's edition had a cap of 80. Sam recorded casts 1 and 88 and two proofs, and Ann then lowered
 // the cap to 12.
-const unsplit_first_file: [u8] = embed "../test/saved_unsplit/state.0"
-const unsplit_journal: [u8] = embed "../test/saved_unsplit/state.1"
-const unsplit_journal_end: [u8] = embed "../test/saved_unsplit/state.end"
+const saved_unsplit = embed "../test/saved_unsplit/"
 
 test "an edition that was saved before there were splits is unsplit, and may be given one" {
-  files: List<(Str, [u8])> = [
-    ("data/state.0", unsplit_first_file),
-    ("data/state.1", unsplit_journal),
-    ("data/state.end", unsplit_journal_end),
-  ]
-  with_saved_data(files, () => {
+  with_saved_data(saved_unsplit, () => {
     (ann, sam) = (sign_in(0), sign_in(1))
     saved = ann.get("/editions")
     expect saved.json_at("items.0").ends_with(`"total":4,"remaining":8}`)
@@ -83,20 +70,13 @@ test "an edition that was saved before there were splits is unsplit, and may be 
   })
 }
 
-// The build at commit 0dc26c8 wrote these files, and the zeros after the journal were then cut off.
+// The build at commit 0dc26c8 wrote this folder.
 // Ann's edition has a cap of 12, with 4 places for proofs. Sam recorded cast 1 and then its
 // failure, and its mold was retired.
-const failure_first_file: [u8] = embed "../test/saved_failure/state.0"
-const failure_journal: [u8] = embed "../test/saved_failure/state.1"
-const failure_journal_end: [u8] = embed "../test/saved_failure/state.end"
+const saved_failure = embed "../test/saved_failure/"
 
 test "a failure that was saved before there were reinstatements is undone, and its mold stays retired" {
-  files: List<(Str, [u8])> = [
-    ("data/state.0", failure_first_file),
-    ("data/state.1", failure_journal),
-    ("data/state.end", failure_journal_end),
-  ]
-  with_saved_data(files, () => {
+  with_saved_data(saved_failure, () => {
     sam = sign_in(1)
     edition = "/editions/{sam.get("/editions").text_at("items.0.id")}"
     saved = sam.get("{edition}/pieces")
@@ -116,24 +96,17 @@ test "a failure that was saved before there were reinstatements is undone, and i
   })
 }
 
-// The build at commit 0557ece wrote these files, and the zeros after the journal were then cut off.
+// The build at commit 0557ece wrote this folder.
 // O'Neil and O’Neil are on the staff. Ann's edition has a cap of 5, and the molds "Kalıp 1" and
 // "KALIP 1". Wes retired the first, with only U+1D159 as evidence. Νίκος is a witness too.
-const spellings_first_file: [u8] = embed "../test/saved_spellings/state.0"
-const spellings_journal: [u8] = embed "../test/saved_spellings/state.1"
-const spellings_journal_end: [u8] = embed "../test/saved_spellings/state.end"
+const saved_spellings = embed "../test/saved_spellings/"
 
 fn holder_of(token: Str) -> TestClient {
   as_user(token).with_header("authorization", "Bearer {token}")
 }
 
 test "people and molds that were saved under spellings that now match stay separate, and work" {
-  files: List<(Str, [u8])> = [
-    ("data/state.0", spellings_first_file),
-    ("data/state.1", spellings_journal),
-    ("data/state.end", spellings_journal_end),
-  ]
-  with_saved_data(files, () => {
+  with_saved_data(saved_spellings, () => {
     straight = holder_of("9d61246636affe7562a4b079911e7866")
     curly = holder_of("4ec634970601908101e3fa3fc4c1c079")
     expect straight.get("/me").text_at("name") == "O'Neil"
