@@ -4,12 +4,11 @@ import exec
 import json { Json }
 import tasks
 import web
-import ./common { Added, caps_json, enroll, set_cap, start }
+import ./common {
+  add_edition_and_mold, caps_json, edition_json, enroll, longest_name, set_cap, start,
+}
 
 const senders = 32
-const longest_name = "🗿".repeat(200)
-
-data NewEdition is Json { title: Text, cap: Int, proof_cap: Int? }
 
 // Sends a write over and over until it's refused. Each has a new idempotency key, and so the server
 // may store its response too. Returns how many were done.
@@ -52,19 +51,15 @@ fn flood_server(
   ])
 
   (artist, staff) = (enroll(artist_name, "artist"), enroll("Sam", "staff"))
-  anns = enroll("Ann", "artist").post_json<Added>("/editions", `{"title":"Heron","cap":10000}`).id
-  anns_mold = staff.post_json<Added>("/editions/{anns}/molds", `{"label":"Rubber"}`).id
-
-  new_edition = json.encode(NewEdition { title, cap: cap + lowerings, proof_cap })
-  edition = artist.post_json<Added>("/editions", new_edition).id
-  mold = staff.post_json<Added>("/editions/{edition}/molds", `{"label":"Rubber"}`).id
+  (_, anns_mold) = add_edition_and_mold(enroll("Ann", "artist"), staff, 10_000)
+  (edition, mold) = add_edition_and_mold(artist, staff, cap + lowerings, proof_cap, title)
 
   if lowerings > 0 and cast(staff, mold, 2) != 201 { panic("casting didn't begin") }
   for lower in reverse cap..cap + lowerings { set_cap(artist, edition, lower, proof_cap) }
 
   same_caps = caps_json(cap, proof_cap)
   corrected = lowerings + flood(artist, "PUT", "/editions/{edition}/cap", same_caps)
-  entered = flood(artist, "POST", "/editions", new_edition)
+  entered = flood(artist, "POST", "/editions", edition_json(title, cap + lowerings, proof_cap))
 
   casts = tasks.map_index(5_000, max_tasks: senders, i => cast(staff, anns_mold, i + 1))
   if casts.any(status => status != 201) or cast(staff, mold, 1) != 201 {

@@ -4,10 +4,9 @@ import exec
 import json { Json }
 import tasks
 import web
-import ./common { Added, enroll, start }
+import ./common { Added, add_edition_and_mold, enroll, longest_name, read_pieces, start }
 
 const pieces = 200
-const longest_name = "🗿".repeat(200)
 
 // The first takes the most memory, and the second grows the most when it's written as JSON.
 const longest_texts: List<Text> = ["🗿".repeat(4_000), "x" + "\u{1}".repeat(3_999)]
@@ -15,7 +14,6 @@ const longest_texts: List<Text> = ["🗿".repeat(4_000), "x" + "\u{1}".repeat(3_
 data Said is Json { text: Text }
 data Undone is Json { failure: Said, reason: Said }
 data Piece is Json { note: Text, failure: Said?, reinstatements: List<Undone> = [] }
-data Page is Json { items: List<Piece>, next: Text? }
 
 // Records a proof that fails four times, and is reinstated three.
 fn add_piece(staff: web.Client, mold: Str, text: Str) {
@@ -30,10 +28,8 @@ fn add_piece(staff: web.Client, mold: Str, text: Str) {
 }
 
 // Returns the edition's id.
-fn add_edition(artist: web.Client, staff: web.Client, text: Str) -> Text {
-  new_edition = json.object().put("title", "Heron").put("cap", pieces).finish()
-  edition = artist.post_json<Added>("/editions", new_edition).id
-  mold = staff.post_json<Added>("/editions/{edition}/molds", `{"label":"Rubber"}`).id
+fn add_edition_with_pieces(artist: web.Client, staff: web.Client, text: Str) -> Text {
+  (edition, mold) = add_edition_and_mold(artist, staff, pieces)
   _ = tasks.map_index(pieces, max_tasks: 32, _ => add_piece(staff, mold, text))
   edition
 }
@@ -42,21 +38,15 @@ fn check_pieces(artist: web.Client, edition: Str, text: Str) {
   said = Said { text }
   undone = Undone { failure: said, reason: said }
   expected = Piece { note: text, failure: said, reinstatements: [undone, undone, undone] }
-  var count = 0, cursor = ""
-  loop {
-    page = artist.get_json<Page>("/editions/{edition}/pieces?limit=200&from={cursor}")
-    if page.items.any(piece => piece != expected) { panic("a piece's history was changed") }
-    count += page.items.size
-    cursor = page.next else break
-  }
-
-  if count != pieces { panic("a piece was lost") }
+  listed = read_pieces<Piece>(artist, edition)
+  if listed.any(piece => piece != expected) { panic("a piece's history was changed") }
+  if listed.size != pieces { panic("a piece was lost") }
 }
 
 fn main() {
   var server = start()
   (artist, staff) = (enroll("Ann", "artist"), enroll(longest_name, "staff"))
-  editions = longest_texts.map(text => add_edition(artist, staff, text))
+  editions = longest_texts.map(text => add_edition_with_pieces(artist, staff, text))
 
   _ = exec.stop(server, :kill, 0s)
   server = start()

@@ -5,7 +5,7 @@ import json { Json }
 import tasks
 import unix
 import web
-import ./common { Added, enroll, set_cap, start }
+import ./common { Added, add_edition_and_mold, enroll, longest_name, read_pieces, set_cap, start }
 
 const cap = 2_000
 
@@ -13,7 +13,6 @@ const cap = 2_000
 const long_notes = 400
 
 // These are four bytes a character, or twelve when they're escaped.
-const longest_name = "🗿".repeat(200)
 const longest_words = "🗿".repeat(4_000)
 const longest_words_escaped = `\ud83d\uddff`.repeat(4_000)
 
@@ -22,7 +21,6 @@ data Edition is Json { total: Int, cap_lowerings: List<Lowering> }
 data Editions is Json { items: List<Edition> }
 data Piece is Json { number: Int, note: Text? }
 data Report is Json { status: Text }
-data Pieces is Json { items: List<Piece>, next: Text? }
 
 // Returns the response's status.
 fn cast(staff: web.Client, mold: Str, number: Int) -> u16 {
@@ -32,21 +30,10 @@ fn cast(staff: web.Client, mold: Str, number: Int) -> u16 {
   staff.send("/molds/{mold}/casts", request).status() else panic("a cast got no response")
 }
 
-fn read_pieces(artist: web.Client, edition: Str) -> List<Piece> {
-  var pieces = List<Piece>(), cursor = ""
-  loop {
-    page = artist.get_json<Pieces>("/editions/{edition}/pieces?limit=200&from={cursor}")
-    pieces.extend(page.items)
-    cursor = page.next else return pieces
-  }
-}
-
 // Enters an edition with the longest title, and lowers its cap from 11 to 1, a step at a time. The
 // first step splits it.
 fn add_lowered_edition(artist: web.Client, staff: web.Client) {
-  new_edition = json.object().put("title", longest_name).put("cap", 11).finish()
-  edition = artist.post_json<Added>("/editions", new_edition).id
-  mold = staff.post_json<Added>("/editions/{edition}/molds", `{"label":"Rubber"}`).id
+  (edition, mold) = add_edition_and_mold(artist, staff, 11, title: longest_name)
   _ = staff.post_json<Added>("/molds/{mold}/proofs", `{}`)
   for lower in reverse 1..11 { set_cap(artist, edition, lower, proof_cap: 1) }
 }
@@ -55,10 +42,8 @@ fn main() {
   var server = start()
   (artist, staff) = (enroll(longest_name, "artist"), enroll("Sam", "staff"))
   witness = enroll("Wes", "witness")
-  new_edition = json.object().put("title", longest_name).put("cap", cap).finish()
-  edition = artist.post_json<Added>("/editions", new_edition).id
-  new_mold = json.object().put("label", longest_name).finish()
-  mold = staff.post_json<Added>("/editions/{edition}/molds", new_mold).id
+  (edition, mold) =
+    add_edition_and_mold(artist, staff, cap, title: longest_name, label: longest_name)
 
   // Each number is sent twice at once, and there are more numbers than places.
   statuses = tasks.map_index(cap * 3, max_tasks: 32, i => cast(staff, mold, i / 2 + 1))
@@ -76,7 +61,7 @@ fn main() {
 
   _ = exec.stop(server, :kill, 0s)
   server = start()
-  pieces = read_pieces(artist, edition)
+  pieces = read_pieces<Piece>(artist, edition)
   if pieces.size != cap or Set.of(pieces.map(piece => piece.number)).size != cap {
     panic("a piece was lost, or a number was repeated")
   }

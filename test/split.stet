@@ -4,20 +4,13 @@ import exec
 import json { Json }
 import tasks
 import web
-import ./common { Added, enroll, start }
+import ./common { Added, add_edition_and_mold, enroll, start }
 
 const pieces = 20_000
 const places = pieces / 4  // in each part
 
-data NewEdition is Json { title: Text = "Heron", cap: Int = places * 2, proof_cap: Int? }
 data Part is Json { total: Int, highest: Int, next: Int? }
 data Edition is Json { run: Part, proofs: Part }
-
-// Returns the edition's id and its mold's.
-fn add_edition(artist: web.Client, staff: web.Client, proof_cap: Int?) -> (Text, Text) {
-  edition = artist.post_json<Added>("/editions", json.encode(NewEdition { proof_cap })).id
-  (edition, staff.post_json<Added>("/editions/{edition}/molds", `{"label":"Rubber"}`).id)
-}
 
 // In each series, a failure bears an odd number and a sound piece the next. So the later pieces are
 // open only because of the failures before them. Returns how long these numbers took.
@@ -43,8 +36,8 @@ fn record(staff: web.Client, mold: Str, first_pair: Int, pairs: Int) -> Duration
 fn main() {
   var server = start()
   (artist, staff) = (enroll("Ann", "artist"), enroll("Sam", "staff"))
-  (_, unsplit_mold) = add_edition(artist, staff, none)
-  (edition, split_mold) = add_edition(artist, staff, places)
+  (_, unsplit_mold) = add_edition_and_mold(artist, staff, places * 2)
+  (edition, split_mold) = add_edition_and_mold(artist, staff, places * 2, proof_cap: places)
 
   // The two take turns, so that a busy machine slows both.
   var unsplit_time = 0s, split_time = 0s
