@@ -2,7 +2,7 @@ import tasks
 import server/scenarios { kill, start }
 import ./helpers {
   add_edition, add_mold, added_id, cast, confirm_report, enroll, refusal, report_mold, try_add_mold,
-  try_enroll, with_foundry,
+  with_foundry,
 }
 
 with scenarios
@@ -51,48 +51,6 @@ test "a destroyed mold can't be recorded again, so its replacement needs a new l
     start([])
     expect refusal(try_add_mold(it.sam, it.edition, "Rubber A")) == "409 label_taken"
     expect cast(it.sam, add_mold(it.sam, it.edition, "Rubber A2"), 1).status() == 201
-  })
-}
-
-test "a retired mold can't be recorded again in Turkish capitals, or in full-width ones" {
-  with_foundry(cap: 8, it => {
-    report = added_id(report_mold(it.sam, add_mold(it.sam, it.edition, "Kalıp 1")))
-    expect confirm_report(it.wes, report).status() == 200
-    for label in ["KALIP 1", "kalip 1", "ＫＡＬＩＰ １"] {
-      expect refusal(try_add_mold(it.sam, it.edition, label)) == "409 label_taken"
-    }
-
-    second = try_add_mold(it.sam, it.edition, "Kalıp 2")
-    expect second.status() == 201 and second.text_at("label") == "Kalıp 2"
-    expect try_add_mold(it.sam, add_edition(it.ann, 8), "KALIP 1").status() == 201
-  })
-}
-
-test "a name or a label is taken in its other spelling, whichever came first" {
-  (one, other) = each(
-    ("Ayşe Yılmaz", "AYŞE YILMAZ"),
-    ("Ali", "ALİ"),
-    ("Νίκος", "ΝΙΚΟΣ"),
-    ("O'Neil", "O’Neil"),
-    ("Jo-Ann", "Jo\u{2011}Ann"),
-    ("Kim", "Kim\u{1d159}"),
-  )
-
-  (first, second) = each((one, other), (other, one))
-  with_foundry(cap: 8, it => {
-    expect try_enroll(first, ["staff"]).status() == 201
-    expect refusal(try_enroll(second, ["witness"])) == "409 name_taken"
-    expect try_add_mold(it.sam, it.edition, first).status() == 201
-    expect refusal(try_add_mold(it.sam, it.edition, second)) == "409 label_taken"
-  })
-}
-
-test "an accent on a Latin letter makes another name or label, and so does a hyphen" {
-  with_foundry(cap: 8, it => {
-    for text in ["Nga", "Ngà", "A-1", "A1"] {
-      expect try_enroll(text, ["staff"]).status() == 201
-      expect try_add_mold(it.sam, it.edition, text).status() == 201
-    }
   })
 }
 

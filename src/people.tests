@@ -23,15 +23,6 @@ test "nobody is enrolled twice under one name, even after a crash" {
   })
 }
 
-test "a name isn't enrolled again when it's pasted with other spaces" {
-  with_server(() => {
-    expect try_enroll("Sam Lee", ["staff"]).status() == 201
-    for pasted in ["Sam  Lee", "Sam\u{a0}Lee", "Sam Lee\u{200b}"] {
-      expect try_enroll(pasted, ["witness"]).status() == 409
-    }
-  })
-}
-
 test "when one name is enrolled twice at once, only one gets it" {
   with_server(() => {
     names = ["Ann Ito", "ANN ITO "]

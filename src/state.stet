@@ -1,6 +1,6 @@
 // The stored data. Its tables are private, so routes read them through access.stet and edit them
 // through changes.stet, and every edit then has to pass rules.stet.
-part access, changes, privacy, rules, terms, proofs/caps
+part access, changes, privacy, rules, spellings, terms, proofs/caps
 
 import error
 import server/http { SignedIn }
@@ -42,12 +42,6 @@ pub PersonIndexes is store.Indexes<Text, Person> {
   }
 }
 
-fn State.people_named(self, name: Str) -> Int {
-  claim (result > 0) == @is_name_taken(name)
-
-  @people.count_by(it => it.name, visible.name_key(name))
-}
-
 pub data EditionIndexes { artist: store.Index<Text> }
 
 pub EditionIndexes is store.Indexes<Text, Edition> {
@@ -69,13 +63,6 @@ pub MoldIndexes is store.Indexes<Text, Mold> {
     // A rule keeps new labels apart. This isn't unique, since saved molds may share one.
     @label.add((mold.edition, visible.name_key(mold.label)))
   }
-}
-
-// How many of an edition's molds have this label, whatever their status.
-fn State.molds_labeled(self, edition_id: Str, label: Str) -> Int {
-  claim (result > 0) == @is_label_taken(edition_id, label)
-
-  @molds.count_by(it => it.label, (edition_id, visible.name_key(label)))
 }
 
 // A key can't hold a variant, so these hold `Int(series)`, which is its case's position. That's

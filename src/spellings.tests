@@ -1,6 +1,13 @@
-// Enters two names or two labels that are typed in generated ways. The second has to be refused
-// exactly when both have the same words, by the rules for spellings in NOTES.md.
+// Enters two names or two labels. The second has to be refused exactly when both have the same
+// words, by the rules for spellings in NOTES.md. A text with nothing to see is always refused.
 import unicode
+import server/scenarios
+import ./helpers {
+  add_edition, add_mold, added_id, confirm_report, refusal, report_mold, try_add_mold, try_enroll,
+  with_foundry, with_server,
+}
+
+// ## Generated spellings, given straight to the edits
 
 // Each row is one letter, with the ways to type it. No two rows count as the same.
 table Letter | spellings: Str {
@@ -146,4 +153,59 @@ test "a full-width character clashes with its own ASCII one, and no other" {
 test "no edit takes a text in which nothing can be seen" {
   text = "{each(Unseen.all).text}{each(Gap.all).text}{each(Unseen.all).text}"
   expect VisibleName.of(text) is none and VisibleWords.of(text) is none
+}
+
+// ## Examples, sent to the server
+
+test "a name isn't enrolled again when it's pasted with other spaces" with scenarios {
+  with_server(() => {
+    expect try_enroll("Sam Lee", ["staff"]).status() == 201
+    for pasted in ["Sam  Lee", "Sam\u{a0}Lee", "Sam Lee\u{200b}"] {
+      expect try_enroll(pasted, ["witness"]).status() == 409
+    }
+  })
+}
+
+test "a retired mold can't be recorded again in Turkish capitals, or in full-width ones"
+    with scenarios {
+  with_foundry(cap: 8, it => {
+    report = added_id(report_mold(it.sam, add_mold(it.sam, it.edition, "Kalıp 1")))
+    expect confirm_report(it.wes, report).status() == 200
+    for label in ["KALIP 1", "kalip 1", "ＫＡＬＩＰ １"] {
+      expect refusal(try_add_mold(it.sam, it.edition, label)) == "409 label_taken"
+    }
+
+    second = try_add_mold(it.sam, it.edition, "Kalıp 2")
+    expect second.status() == 201 and second.text_at("label") == "Kalıp 2"
+    expect try_add_mold(it.sam, add_edition(it.ann, 8), "KALIP 1").status() == 201
+  })
+}
+
+test "a name or a label is taken in its other spelling, whichever came first" with scenarios {
+  (one, other) = each(
+    ("Ayşe Yılmaz", "AYŞE YILMAZ"),
+    ("Ali", "ALİ"),
+    ("Νίκος", "ΝΙΚΟΣ"),
+    ("O'Neil", "O’Neil"),
+    ("Jo-Ann", "Jo\u{2011}Ann"),
+    ("Kim", "Kim\u{1d159}"),
+  )
+
+  (first, second) = each((one, other), (other, one))
+  with_foundry(cap: 8, it => {
+    expect try_enroll(first, ["staff"]).status() == 201
+    expect refusal(try_enroll(second, ["witness"])) == "409 name_taken"
+    expect try_add_mold(it.sam, it.edition, first).status() == 201
+    expect refusal(try_add_mold(it.sam, it.edition, second)) == "409 label_taken"
+  })
+}
+
+test "an accent on a Latin letter makes another name or label, and so does a hyphen"
+    with scenarios {
+  with_foundry(cap: 8, it => {
+    for text in ["Nga", "Ngà", "A-1", "A1"] {
+      expect try_enroll(text, ["staff"]).status() == 201
+      expect try_add_mold(it.sam, it.edition, text).status() == 201
+    }
+  })
 }
