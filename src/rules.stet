@@ -1,5 +1,5 @@
 // What every change has to obey, whichever route made it. Each rule is proved of every route, and
-// is also tested before a change is saved. state.tests breaks each one on purpose.
+// is also tested before a change is saved. rules.tests breaks each one on purpose.
 part of state
 
 pub State is saved_state.Stored {
