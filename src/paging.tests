@@ -1,10 +1,21 @@
 // How a list is cut into pages.
 import server/scenarios
 import ./helpers {
-  add_mold, added_id, cast, confirm_report, report_mold, with_foundry, with_split, withdraw_report,
+  add_mold, added_id, cast, confirm_report, enroll, registrar, report_mold, with_foundry,
+  with_server, with_split, withdraw_report,
 }
 
 with scenarios
+
+test "a list comes in pages, oldest first" {
+  with_server(() => {
+    for name in ["Cy", "Ann", "Bo"] { _ = enroll(name, []) }
+    first = registrar().get("/people?limit=2")
+    expect first.int_at("items.size") == 2 and first.text_at("items.1.name") == "Ann"
+    last = registrar().get("/people?limit=2&from={first.text_at("next")}")
+    expect last.text_at("items.0.name") == "Bo" and last.json_at("next") == "null"
+  })
+}
 
 test "a page has 50 rows by default, and a `from` that isn't a `next` gets the first page" {
   with_foundry(cap: 60, it => {

@@ -69,13 +69,3 @@ test "only the registrar gives out roles and tokens" {
     expect sam.get("/me").json_at("roles") == `["witness"]`
   })
 }
-
-test "a list comes in pages, oldest first" {
-  with_server(() => {
-    for name in ["Cy", "Ann", "Bo"] { _ = enroll(name, []) }
-    first = registrar().get("/people?limit=2")
-    expect first.int_at("items.size") == 2 and first.text_at("items.1.name") == "Ann"
-    last = registrar().get("/people?limit=2&from={first.text_at("next")}")
-    expect last.text_at("items.0.name") == "Bo" and last.json_at("next") == "null"
-  })
-}
