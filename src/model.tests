@@ -3,7 +3,7 @@
 // it, and takes nothing from the server but ids and times.
 import json { Json }
 import server/scenarios { Reply, TestClient, kill, start, wait }
-import ./helpers { enroll, id_of, registrar, with_server }
+import ./helpers { enroll, id_of, refusal, registrar, with_server }
 
 with scenarios
 
@@ -186,33 +186,30 @@ fn Model.set_mold_status(edit self, id: Str, status: Str) {
 
 // ## Writes
 
-// Returns whether a write was done. It has to get the first status whose condition holds.
-fn Person.is_done(self, reply: Reply, role: Str, refusals: [(Bool, Int)], success: Int) -> Bool {
-  refusal = refusals.first_where(((applies, _)) => applies)?.1
-  expected = if not @has_token {
-    401
-  } else if not @roles.has(role) {
-    403
-  } else {
-    refusal else success
-  }
+type Verdict = accepted | refused
 
-  expect reply.status() == expected
-  expected == success
-}
-
-// The same, where the last refusals are conflicts, of which the first that applies gives its code.
-fn Person.is_free_of(
+// Expects this person's write to get the first refusal whose condition holds, with that status and
+// code, or else the status `success`. A missing token comes before them all, and then a missing
+// role.
+fn Person.expect_verdict(
   self,
-  conflicts: [(Bool, Str)],
   reply: Reply,
   role: Str,
-  refusals: [(Bool, Int)],
+  refusals: [(Bool, Str)],
   success: Int,
-) -> Bool {
-  code = conflicts.first_where(((applies, _)) => applies)?.1
-  if reply.status() == 409 { expect code == reply.text_at("error") }
-  @is_done(reply, role, refusals + [(code is not none, 409)], success)
+) -> Verdict {
+  if not @has_token {
+    expect reply.status() == 401
+  } else if not @roles.has(role) {
+    expect refusal(reply) == "403 wrong_role"
+  } else if refusals.first_where(((applies, _)) => applies) is some((_, expected)) {
+    expect refusal(reply) == expected
+  } else {
+    expect reply.status() == success
+    return :accepted
+  }
+
+  :refused
 }
 
 // Returns a time from the reply to this step. Steps are a minute apart, so it's no other step's.
@@ -236,7 +233,7 @@ fn Person.send(self, path: Str, field: Str, text: Str) -> Reply {
 
 fn Model.add_edition(edit self, by: Person, title: Str, cap: Int, proof_cap: Int? = none) {
   reply = helpers.try_add_edition(by.client, cap, proof_cap, title)
-  if not by.is_done(reply, "artist", [], 201) { return }
+  if by.expect_verdict(reply, "artist", [], 201) is :refused { return }
 
   (id, entered_at) = (reply.text_at("id"), time_at(reply, "entered_at"))
   edition = Edition { id, title, artist: by.named, entered_at, cap, remaining: cap }
@@ -260,17 +257,18 @@ fn Model.set_cap(
   is_cast = @pieces.any(piece => piece.edition == was.id)
   is_lowering = is_cast and now != was
   must_stay_split = was.proofs is not none and (is_cast or remove_split != true)
-  refusals = [(was.artist != by.named, if by.roles.has("staff") { 403 } else { 404 })]
   would_grow = cap > was.cap or grows(was.run, now.run) or grows(was.proofs, now.proofs)
   remainders = [some(now.remaining), now.run?.remaining, now.proofs?.remaining]
-  conflicts = [
-    (must_stay_split and proof_cap is none, "split_needed"),
-    (is_lowering and would_grow, "cap_fixed"),
-    (is_lowering and remainders.any(it => it is some(n) and n < 0), "cap_below_total"),
-    (is_lowering and was.cap_lowerings.size == 10, "too_many_lowerings"),
+  refusals = [
+    (was.artist != by.named and not by.roles.has("staff"), "404 not_found"),
+    (was.artist != by.named, "403 not_its_artist"),
+    (must_stay_split and proof_cap is none, "409 split_needed"),
+    (is_lowering and would_grow, "409 cap_fixed"),
+    (is_lowering and remainders.any(it => it is some(n) and n < 0), "409 cap_below_total"),
+    (is_lowering and was.cap_lowerings.size == 10, "409 too_many_lowerings"),
   ]
 
-  if not by.is_free_of(conflicts, reply, "artist", refusals, 200) { return }
+  if by.expect_verdict(reply, "artist", refusals, 200) is :refused { return }
 
   if is_lowering {
     when = time_at(reply, "cap_lowerings.{was.cap_lowerings.size}.recorded.at")
@@ -291,7 +289,8 @@ fn Model.add_mold(edit self, by: Person, at: Int, label: Str, reads_as: Str) {
   edition = @editions[at].id
   reply = by.send("/editions/{edition}/molds", "label", label)
   is_taken = @labels_read.any(((id, words)) => id == edition and words == reads_as)
-  if not by.is_done(reply, "staff", [(is_taken, 409)], 201) { return }
+  refusals = [(is_taken, "409 label_taken")]
+  if by.expect_verdict(reply, "staff", refusals, 201) is :refused { return }
 
   id = reply.text_at("id")
   @labels_read.push((edition, reads_as))
@@ -317,19 +316,19 @@ fn Model.add_piece(edit self, by: Person, at: Int, entry: Entry, number: Int?, t
   kind = if is_failure and number is none { "unmarked" } else { entry.kind }
   edition = @editions[@edition_at(mold.edition)]
   its_part = if is_failure { none } else if kind == "proof" { edition.proofs } else { edition.run }
-  conflicts = [
-    (mold.status == "retired", "mold_retired"),
-    (mold.status == "reported_destroyed", "mold_reported_destroyed"),
+  refusals = [
+    (mold.status == "retired", "409 mold_retired"),
+    (mold.status == "reported_destroyed", "409 mold_reported_destroyed"),
     (
       number is not none and @series(edition.id, kind).any(it => it.number == number),
-      "number_taken",
+      "409 number_taken",
     ),
-    (not is_failure and edition.remaining == 0, "cap_reached"),
-    (its_part?.remaining == 0, if kind == "proof" { "proofs_full" } else { "run_full" }),
-    (its_part is some(found) and number is some(n) and n > found.highest, "number_too_high"),
+    (not is_failure and edition.remaining == 0, "409 cap_reached"),
+    (its_part?.remaining == 0, if kind == "proof" { "409 proofs_full" } else { "409 run_full" }),
+    (its_part is some(found) and number is some(n) and n > found.highest, "409 number_too_high"),
   ]
 
-  if not by.is_free_of(conflicts, reply, "staff", [], 201) { return }
+  if by.expect_verdict(reply, "staff", refusals, 201) is :refused { return }
 
   @pieces.push(Piece {
     id: reply.text_at("id"),
@@ -348,7 +347,8 @@ fn Model.add_piece(edit self, by: Person, at: Int, entry: Entry, number: Int?, t
 fn Model.fail_later(edit self, by: Person, at: Int, reason: Str) {
   edit piece = @pieces[at]
   reply = by.send("/pieces/{piece.id}/failure", "reason", reason)
-  if not by.is_done(reply, "staff", [(piece.failure is not none, 409)], 200) { return }
+  refusals = [(piece.failure is not none, "409 already_destroyed")]
+  if by.expect_verdict(reply, "staff", refusals, 200) is :refused { return }
 
   piece.failure = by.said(reason, reply, "failure")
   expect json.decode_strict<Piece>(reply.body) == piece
@@ -359,16 +359,16 @@ fn Model.reinstate(edit self, by: Person, at: Int, text: Str) {
   reply = by.send("/pieces/{piece.id}/reinstatement", "reason", text)
   earlier = piece.reinstatements else []
   edition = @editions[@edition_at(piece.edition)]
-  conflicts = [
-    (piece.failure is none, "not_destroyed"),
-    (piece.kind == "unmarked", "unmarked_piece"),
-    (earlier.size == 3, "too_many_reinstatements"),
-    (edition.remaining == 0, "cap_reached"),
-    (piece.kind == "numbered" and edition.run?.remaining == 0, "run_full"),
-    (piece.kind == "proof" and edition.proofs?.remaining == 0, "proofs_full"),
+  refusals = [
+    (piece.failure is none, "409 not_destroyed"),
+    (piece.kind == "unmarked", "409 unmarked_piece"),
+    (earlier.size == 3, "409 too_many_reinstatements"),
+    (edition.remaining == 0, "409 cap_reached"),
+    (piece.kind == "numbered" and edition.run?.remaining == 0, "409 run_full"),
+    (piece.kind == "proof" and edition.proofs?.remaining == 0, "409 proofs_full"),
   ]
 
-  if not by.is_free_of(conflicts, reply, "staff", [], 200) { return }
+  if by.expect_verdict(reply, "staff", refusals, 200) is :refused { return }
 
   undone = Undone {
     failure: piece.failure else panic("a sound piece was reinstated"),
@@ -382,7 +382,12 @@ fn Model.reinstate(edit self, by: Person, at: Int, text: Str) {
 fn Model.report(edit self, by: Person, at: Int, account: Str) {
   mold = @molds[at]
   reply = by.send("/molds/{mold.id}/reports", "account", account)
-  if not by.is_done(reply, "staff", [(mold.status != "in_use", 409)], 201) { return }
+  refusals = [
+    (mold.status == "retired", "409 mold_retired"),
+    (mold.status == "reported_destroyed", "409 mold_reported_destroyed"),
+  ]
+
+  if by.expect_verdict(reply, "staff", refusals, 201) is :refused { return }
 
   edition = @editions[@edition_at(mold.edition)]
   @reports.push(Report {
@@ -403,8 +408,12 @@ fn Model.report(edit self, by: Person, at: Int, account: Str) {
 fn Model.confirm(edit self, by: Person, at: Int, text: Str) {
   report = copy @reports[at]
   reply = by.send("/reports/{report.id}/confirmation", "evidence", text)
-  refusals = [(report.status != "pending", 409), (report.account.by == by.named, 403)]
-  if not by.is_done(reply, "witness", refusals, 200) { return }
+  refusals = [
+    (report.status != "pending", "409 report_closed"),
+    (report.account.by == by.named, "403 own_report"),
+  ]
+
+  if by.expect_verdict(reply, "witness", refusals, 200) is :refused { return }
 
   @reports[at] = Report {
     ..report,
@@ -419,7 +428,8 @@ fn Model.confirm(edit self, by: Person, at: Int, text: Str) {
 fn Model.withdraw(edit self, by: Person, at: Int, reason: Str) {
   report = copy @reports[at]
   reply = by.send("/reports/{report.id}/withdrawal", "reason", reason)
-  if not by.is_done(reply, "staff", [(report.status != "pending", 409)], 200) { return }
+  refusals = [(report.status != "pending", "409 report_closed")]
+  if by.expect_verdict(reply, "staff", refusals, 200) is :refused { return }
 
   withdrawal = by.said(reason, reply, "withdrawal")
   @reports[at] = Report { ..report, status: "withdrawn", withdrawal }
