@@ -11,7 +11,6 @@ with scenarios
 
 // The ranges are small, so that steps often meet at one number, mold or report. A position counts
 // round and round its list.
-type Who = sam | dee | wes | ann | bo
 type Job = artist | staff | witness
 type Small = Int where 1 <= it <= 3
 type Position = Int where 0 <= it <= 4
@@ -28,8 +27,7 @@ type Actor = anyone_fit | just(Who)
 type Step =
   | add_edition(Actor, Small)
   | add_split_edition(Actor, Small, Position)
-  | set_cap(Actor, Position, Small)
-  | remove_split(Actor, Position, Small)
+  | set_cap(Actor, Position, Small, Removal)
   | set_split(Actor, Position, Small, Position)
   | add_mold(Actor, Position, Label?)  // With none, its label is the step's own text.
   | cast(Actor, Position, Small)
@@ -49,6 +47,15 @@ type Step =
 type Steps = List<Step> where it.size <= 40
 
 // ## The model
+
+// Everyone who's enrolled at the start, in that order.
+table Who | full_name: Str | first_roles: Str {
+  sam     | "Sam"          | "staff"
+  dee     | "Dee"          | "staff witness"
+  wes     | "Wes"          | "witness"
+  ann     | "Ann"          | "artist"
+  bo      | "Bo"           | "artist"
+}
 
 data Named is Json { id: Text, name: Text }
 data Signed is Json { by: Named, at: Moment }
@@ -111,12 +118,17 @@ data Profile is Json { id: Text, name: Text, roles: List<Text>, has_token: Bool 
 // `client` sends the last token that they were given, even if that has been revoked.
 data Person { named: Named, roles: List<Text>, client: TestClient, has_token: Bool = true }
 
+fn enrolled(name: Str, roles: [Str]) -> Person {
+  client = enroll(name, roles)
+  Person { named: Named { id: id_of(client), name }, roles: roles.map(role => copy role), client }
+}
+
 fn Person.profile(self) -> Profile {
   Profile { id: @named.id, name: @named.name, roles: @roles, has_token: @has_token }
 }
 
 data Model {
-  people: List<Person>,
+  people: List<Person>,  // one for each Who
   replaced_tokens: List<TestClient> = [],
   editions: List<Edition> = [],
   molds: List<Mold> = [],
@@ -125,11 +137,18 @@ data Model {
   reports: List<Report> = [],
 }
 
+// Enrolls everyone, in a server that has nobody yet.
+fn Model.new() -> Model {
+  Model { people: Who.all.map(who => enrolled(who.full_name, who.first_roles.words().list())) }
+}
+
+fn Model.person(self, who: Who) -> Person { @people[Int(who)] }
+
 fn Model.actor(self, actor: Actor, role: Str) -> Person {
   match actor {
-    :just(who) => @people[Int(who)]
+    :just(who) => @person(who)
     :anyone_fit =>
-      @people.first_where(person => person.has_token and person.roles.has(role)) else @people[0]
+      @people.first_where(person => person.has_token and person.roles.has(role)) else @person(:sam)
   }
 }
 
@@ -243,14 +262,7 @@ fn Model.add_edition(edit self, by: Person, title: Str, cap: Int, proof_cap: Int
 
 fn grows(was: Part?, now: Part?) -> Bool { was is some(a) and now is some(b) and b.cap > a.cap }
 
-fn Model.set_cap(
-  edit self,
-  by: Person,
-  at: Int,
-  cap: Int,
-  proof_cap: Int? = none,
-  remove_split: Bool? = none,
-) {
+fn Model.correct(edit self, by: Person, at: Int, cap: Int, proof_cap: Int?, remove_split: Bool?) {
   was = copy @editions[at]
   reply = helpers.set_cap(by.client, was.id, cap, proof_cap, remove_split)
   var now = @capped(was, cap, proof_cap)
@@ -283,6 +295,21 @@ fn Model.set_cap(
 
   @editions[at] = now
   expect json.decode_strict<Edition>(reply.body) == @editions[at]
+}
+
+// What a correction with no `proof_cap` says about removing the split.
+table Removal | remove_split: Bool? {
+  unsaid      | none
+  declined    | false
+  asked       | true
+}
+
+fn Model.set_cap(edit self, by: Person, at: Int, cap: Int, removal: Removal) {
+  @correct(by, at, cap, none, removal.remove_split)
+}
+
+fn Model.set_split(edit self, by: Person, at: Int, cap: Int, proof_cap: Int) {
+  @correct(by, at, cap, proof_cap, none)
 }
 
 fn Model.add_mold(edit self, by: Person, at: Int, label: Str, reads_as: Str) {
@@ -464,13 +491,12 @@ fn Model.revoke_token(edit self, who: Who) {
 fn Model.take_step(edit self, step: Step, text: Str) {
   match step {
     :add_edition(by, cap) => @add_edition(@actor(by, "artist"), text, cap)
-    :set_cap(by, at, cap) => @set_cap(@actor(by, "artist"), at % @editions.size, cap)
-    :remove_split(by, at, cap) =>
-      @set_cap(@actor(by, "artist"), at % @editions.size, cap, remove_split: true)
     :add_split_edition(by, cap, proofs) =>
       @add_edition(@actor(by, "artist"), text, cap, proofs % (cap + 1))
+    :set_cap(by, at, cap, removal) =>
+      @set_cap(@actor(by, "artist"), at % @editions.size, cap, removal)
     :set_split(by, at, cap, proofs) =>
-      @set_cap(@actor(by, "artist"), at % @editions.size, cap, proofs % (cap + 1))
+      @set_split(@actor(by, "artist"), at % @editions.size, cap, proofs % (cap + 1))
     :add_mold(by, at, some(label)) =>
       @add_mold(@actor(by, "staff"), at % @editions.size, label.typed, label.reads_as)
     :add_mold(by, at, none) => @add_mold(@actor(by, "staff"), at % @editions.size, text, text)
@@ -496,7 +522,7 @@ fn Model.take_step(edit self, step: Step, text: Str) {
     }
     :toggle_job(who, job) => {
       @toggle_job(who, job)
-      @expect_view_of(@people[Int(who)])
+      @expect_view_of(@person(who))
     }
     :replace_token(who) => @replace_token(who)
     :revoke_token(who) => @revoke_token(who)
@@ -587,11 +613,6 @@ fn Model.expect_every_view(self) {
 
 // ## Tests
 
-fn enrolled(name: Str, roles: [Str]) -> Person {
-  client = enroll(name, roles)
-  Person { named: Named { id: id_of(client), name }, roles: roles.map(role => copy role), client }
-}
-
 // Ann has an edition of two with two molds, and an edition of one with one. Bo has an edition
 // of one with one mold.
 const opening: List<Step> = [
@@ -606,16 +627,7 @@ const opening: List<Step> = [
 
 fn expect_agreement(steps: [Step]) {
   with_server(() => {
-    var model = Model {
-      people: [
-        enrolled("Sam", ["staff"]),
-        enrolled("Dee", ["staff", "witness"]),
-        enrolled("Wes", ["witness"]),
-        enrolled("Ann", ["artist"]),
-        enrolled("Bo", ["artist"]),
-      ],
-    }
-
+    var model = Model.new()
     for i, step in opening + steps {
       wait(1m)
       model.take_step(step, " Step {i}: \"Héron\"\n")
@@ -633,7 +645,7 @@ test "the server agrees with plain lists" (steps: Steps) {
 // A short search may miss the later states, so this passes through each of them.
 test "the server agrees with plain lists about a register that has every kind of entry" {
   expect_agreement([
-    :set_cap(:just(:ann), 0, 3),
+    :set_cap(:just(:ann), 0, 3, :unsaid),
     :cast(:just(:sam), 0, 1),
     :proof(:just(:dee), 1, none),
     :fail_at_once(:just(:sam), 0, 2),
@@ -649,17 +661,17 @@ test "the server agrees with plain lists about a register that has every kind of
     :reinstate(:just(:sam), 3),
     :fail_later(:just(:dee), 2),
     :cast(:just(:sam), 1, 3),
-    :set_cap(:just(:ann), 0, 1),
-    :set_cap(:just(:ann), 0, 2),
-    :set_cap(:just(:ann), 0, 2),
-    :set_cap(:just(:ann), 0, 3),
+    :set_cap(:just(:ann), 0, 1, :unsaid),
+    :set_cap(:just(:ann), 0, 2, :unsaid),
+    :set_cap(:just(:ann), 0, 2, :unsaid),
+    :set_cap(:just(:ann), 0, 3, :unsaid),
     :fail_later(:just(:sam), 1),
-    :set_cap(:just(:ann), 0, 1),
+    :set_cap(:just(:ann), 0, 1, :unsaid),
     :set_split(:just(:ann), 0, 1, 0),
-    :remove_split(:just(:ann), 0, 1),
+    :set_cap(:just(:ann), 0, 1, :asked),
     :add_split_edition(:just(:bo), 3, 1),
-    :set_cap(:just(:bo), 3, 3),
-    :remove_split(:just(:bo), 3, 2),
+    :set_cap(:just(:bo), 3, 3, :unsaid),
+    :set_cap(:just(:bo), 3, 2, :asked),
     :set_split(:just(:bo), 3, 3, 1),
     :report(:just(:sam), 0),
     :withdraw(:just(:dee), 0),
@@ -695,11 +707,11 @@ test "the server agrees with plain lists when people change jobs and tokens" {
 
     // Bo sees Ann's editions only while on the staff, and can't set their caps even then.
     :toggle_job(:bo, :staff),
-    :set_cap(:just(:bo), 1, 3),
+    :set_cap(:just(:bo), 1, 3, :unsaid),
     :proof(:just(:bo), 1, none),
     :toggle_job(:bo, :staff),
     :toggle_job(:ann, :artist),
-    :set_cap(:just(:ann), 1, 3),
+    :set_cap(:just(:ann), 1, 3, :unsaid),
     :revoke_token(:dee),
     :crash,
   ])
@@ -709,19 +721,19 @@ test "the server agrees with plain lists when people change jobs and tokens" {
 
 // The steps above seldom get far into one edition, so these all work on the same one.
 type Figure = Int where 1 <= it <= 8
-type Drop = Int where -1 <= it <= 2
+type Drop = Int where -1 <= it <= 2  // how many places a cap or a part is asked to lose
 
 type PartStep =
   | record(Entry, Figure?)
   | destroy(Figure)
-  | reinstate(Figure)               // This counts round the destroyed pieces alone.
-  | lower(run: Drop, proofs: Drop)  // An unsplit edition is taken to have 2 places for proofs.
-  | leave_out_split(drop: Drop, remove_split: Bool?)
+  | reinstate(Figure)                   // This counts round the destroyed pieces alone.
+  | set_split(run: Drop, proofs: Drop)  // An unsplit edition is taken to have 2 places for proofs.
+  | set_cap(Drop, Removal)
 
 type PartSteps = List<PartStep> where it.size <= 60
 
 fn Model.take_part_step(edit self, step: PartStep) {
-  (ann, sam, edition) = (copy @people[0], copy @people[1], copy @editions[0])
+  (ann, sam, edition) = (@person(:ann), @person(:sam), copy @editions[0])
   match step {
     :record(:cast, number) =>
       @add_piece(sam, 0, :cast, number else edition.run?.next else 1, "Next.")
@@ -733,12 +745,12 @@ fn Model.take_part_step(edit self, step: PartStep) {
         @reinstate(sam, destroyed[at % destroyed.size], "It was sound.")
       }
     }
-    :lower(run, proofs) => {
+    :set_split(run, proofs) => {
       (cap, proof_cap) = (edition.cap - run - proofs, (edition.proofs?.cap else 2) - proofs)
-      if cap >= 1 and 0 <= proof_cap <= cap { @set_cap(ann, 0, cap, proof_cap) }
+      if cap >= 1 and 0 <= proof_cap <= cap { @set_split(ann, 0, cap, proof_cap) }
     }
-    :leave_out_split(drop, remove_split) => if edition.cap > drop {
-      @set_cap(ann, 0, edition.cap - drop, none, remove_split)
+    :set_cap(drop, removal) => if edition.cap > drop {
+      @set_cap(ann, 0, edition.cap - drop, removal)
     }
   }
 
@@ -752,8 +764,8 @@ test "the server agrees with plain lists about an edition's parts" (
 ) {
   set_time_limit(2m)
   with_server(() => {
-    (ann, sam) = (enrolled("Ann", ["artist"]), enrolled("Sam", ["staff"]))
-    var model = Model { people: [ann, sam] }
+    var model = Model.new()
+    (ann, sam) = (model.person(:ann), model.person(:sam))
     model.add_edition(ann, "Heron", 8, if is_split { 3 } else { none })
     model.add_mold(sam, 0, "Rubber", "rubber")
     for step in steps { model.take_part_step(step) }
