@@ -1,67 +1,31 @@
-// Compares the server with plain lists, over generated steps. The model is written from SPEC.md and
-// NOTES.md, and calls none of the server's code. It keeps each entry as a client should be shown
-// it, and takes nothing from the server but ids and times.
+// A model of the server in plain lists. It's written from SPEC.md, README.md and NOTES.md, and
+// calls none of the server's code. It keeps each entry as a client should be shown it, and takes
+// nothing from the server but ids and times.
+//
+// Each write here sends a request, checks the reply and brings the model up to date.
+// model_registry.tests and model_edition.tests generate the steps that call them.
 import json { Json }
-import server/scenarios { Reply, TestClient, kill, start, wait }
-import ./helpers { enroll, id_of, refusal, registrar, with_server }
-
-with scenarios
-
-// ## Steps
-
-// The ranges are small, so that steps often meet at one number, mold or report. A position counts
-// round and round its list.
-type Job = artist | staff | witness
-type Small = Int where 1 <= it <= 3
-type Position = Int where 0 <= it <= 4
-
-table Label | typed: Str           | reads_as: Str {
-  rubber    | "Rubber A"           | "rubber a"
-  retyped   | " rubber  A\u{200b}" | "rubber a"
-  plaster   | "Plaster"            | "plaster"
-}
-
-// `anyone_fit` is the first who has the role for it, which keeps most steps from being refused.
-type Actor = anyone_fit | just(Who)
-
-type Step =
-  | add_edition(Actor, Small)
-  | add_split_edition(Actor, Small, Position)
-  | set_cap(Actor, Position, Small, Removal)
-  | set_split(Actor, Position, Small, Position)
-  | add_mold(Actor, Position, Label?)  // With none, its label is the step's own text.
-  | cast(Actor, Position, Small)
-  | proof(Actor, Position, Small?)
-  | fail_at_once(Actor, Position, Small?)
-  | fail_proof_at_once(Actor, Position, Small)
-  | fail_later(Actor, Position)
-  | reinstate(Actor, Position)
-  | report(Actor, Position)
-  | confirm(Actor, Position)
-  | withdraw(Actor, Position)
-  | toggle_job(Who, Job)
-  | replace_token(Who)
-  | revoke_token(Who)
-  | crash
-
-type Steps = List<Step> where it.size <= 40
+import server/scenarios { Reply, TestClient }
+import ./helpers { enroll, id_of, refusal, registrar }
 
 // ## The model
 
+pub type Job = artist | staff | witness
+
 // Everyone who's enrolled at the start, in that order.
-table Who | full_name: Str | first_roles: Str {
-  sam     | "Sam"          | "staff"
-  dee     | "Dee"          | "staff witness"
-  wes     | "Wes"          | "witness"
-  ann     | "Ann"          | "artist"
-  bo      | "Bo"           | "artist"
+pub table Who | full_name: Str | first_roles: Str {
+  sam         | "Sam"          | "staff"
+  dee         | "Dee"          | "staff witness"
+  wes         | "Wes"          | "witness"
+  ann         | "Ann"          | "artist"
+  bo          | "Bo"           | "artist"
 }
 
-data Named is Json { id: Text, name: Text }
-data Signed is Json { by: Named, at: Moment }
-data Said is Json { text: Text, by: Named, at: Moment }
+pub data Named is Json { id: Text, name: Text }
+pub data Signed is Json { by: Named, at: Moment }
+pub data Said is Json { text: Text, by: Named, at: Moment }
 
-data Lowering is Json {
+pub data Lowering is Json {
   from: Int,
   to: Int,
   proof_cap_from: Int?,
@@ -69,9 +33,9 @@ data Lowering is Json {
   recorded: Signed,
 }
 
-data Part is Json { cap: Int, total: Int, remaining: Int, highest: Int, next: Int? }
+pub data Part is Json { cap: Int, total: Int, remaining: Int, highest: Int, next: Int? }
 
-data Edition is Json {
+pub data Edition is Json {
   id: Text,
   title: Text,
   artist: Named,
@@ -84,11 +48,11 @@ data Edition is Json {
   proofs: Part? = none,
 }
 
-data Mold is Json { id: Text, edition: Text, label: Text, status: Text, recorded: Signed }
+pub data Mold is Json { id: Text, edition: Text, label: Text, status: Text, recorded: Signed }
 
-data Undone is Json { failure: Said, reason: Said }
+pub data Undone is Json { failure: Said, reason: Said }
 
-data Piece is Json {
+pub data Piece is Json {
   id: Text,
   edition: Text,
   mold: Text,
@@ -100,7 +64,7 @@ data Piece is Json {
   reinstatements: List<Undone>? = none,
 }
 
-data Report is Json {
+pub data Report is Json {
   id: Text,
   edition: Text,
   edition_title: Text,
@@ -116,7 +80,7 @@ data Report is Json {
 data Profile is Json { id: Text, name: Text, roles: List<Text>, has_token: Bool }
 
 // `client` sends the last token that they were given, even if that has been revoked.
-data Person { named: Named, roles: List<Text>, client: TestClient, has_token: Bool = true }
+pub data Person { named: Named, roles: List<Text>, client: TestClient, has_token: Bool = true }
 
 fn enrolled(name: Str, roles: [Str]) -> Person {
   client = enroll(name, roles)
@@ -127,7 +91,7 @@ fn Person.profile(self) -> Profile {
   Profile { id: @named.id, name: @named.name, roles: @roles, has_token: @has_token }
 }
 
-data Model {
+pub data Model {
   people: List<Person>,  // one for each Who
   replaced_tokens: List<TestClient> = [],
   editions: List<Edition> = [],
@@ -138,19 +102,11 @@ data Model {
 }
 
 // Enrolls everyone, in a server that has nobody yet.
-fn Model.new() -> Model {
+pub fn Model.new() -> Model {
   Model { people: Who.all.map(who => enrolled(who.full_name, who.first_roles.words().list())) }
 }
 
-fn Model.person(self, who: Who) -> Person { @people[Int(who)] }
-
-fn Model.actor(self, actor: Actor, role: Str) -> Person {
-  match actor {
-    :just(who) => @person(who)
-    :anyone_fit =>
-      @people.first_where(person => person.has_token and person.roles.has(role)) else @person(:sam)
-  }
-}
+pub fn Model.person(self, who: Who) -> Person { @people[Int(who)] }
 
 fn Model.edition_at(self, id: Str) -> Int {
   @editions.find_where(edition => edition.id == id) else panic("the model has no such edition")
@@ -193,7 +149,7 @@ fn Model.capped(self, edition: Edition, cap: Int, proof_cap: Int?) -> Edition {
   }
 }
 
-fn Model.recount(edit self) {
+pub fn Model.recount(edit self) {
   @editions = @editions.map(edition => @capped(edition, edition.cap, edition.proofs?.cap))
 }
 
@@ -250,7 +206,7 @@ fn Person.send(self, path: Str, field: Str, text: Str) -> Reply {
   @client.post(path, json.object().put(field, text).finish())
 }
 
-fn Model.add_edition(edit self, by: Person, title: Str, cap: Int, proof_cap: Int? = none) {
+pub fn Model.add_edition(edit self, by: Person, title: Str, cap: Int, proof_cap: Int? = none) {
   reply = helpers.try_add_edition(by.client, cap, proof_cap, title)
   if by.expect_verdict(reply, "artist", [], 201) is :refused { return }
 
@@ -298,21 +254,21 @@ fn Model.correct(edit self, by: Person, at: Int, cap: Int, proof_cap: Int?, remo
 }
 
 // What a correction with no `proof_cap` says about removing the split.
-table Removal | remove_split: Bool? {
-  unsaid      | none
-  declined    | false
-  asked       | true
+pub table Removal | remove_split: Bool? {
+  unsaid          | none
+  declined        | false
+  asked           | true
 }
 
-fn Model.set_cap(edit self, by: Person, at: Int, cap: Int, removal: Removal) {
+pub fn Model.set_cap(edit self, by: Person, at: Int, cap: Int, removal: Removal) {
   @correct(by, at, cap, none, removal.remove_split)
 }
 
-fn Model.set_split(edit self, by: Person, at: Int, cap: Int, proof_cap: Int) {
+pub fn Model.set_split(edit self, by: Person, at: Int, cap: Int, proof_cap: Int) {
   @correct(by, at, cap, proof_cap, none)
 }
 
-fn Model.add_mold(edit self, by: Person, at: Int, label: Str, reads_as: Str) {
+pub fn Model.add_mold(edit self, by: Person, at: Int, label: Str, reads_as: Str) {
   edition = @editions[at].id
   reply = by.send("/editions/{edition}/molds", "label", label)
   is_taken = @labels_read.any(((id, words)) => id == edition and words == reads_as)
@@ -326,14 +282,14 @@ fn Model.add_mold(edit self, by: Person, at: Int, label: Str, reads_as: Str) {
 }
 
 // Each way to record a piece, and the fields in which it sends its number and its text.
-table Entry    | route: Str | number_field: Str | text_field: Str | kind: Str {
-  cast         | "casts"    | "number"          | "note"          | "numbered"
-  proof        | "proofs"   | "number"          | "note"          | "proof"
-  failed_cast  | "failures" | "number"          | "reason"        | "numbered"
-  failed_proof | "failures" | "proof_number"    | "reason"        | "proof"
+pub table Entry | route: Str | number_field: Str | text_field: Str | kind: Str {
+  cast          | "casts"    | "number"          | "note"          | "numbered"
+  proof         | "proofs"   | "number"          | "note"          | "proof"
+  failed_cast   | "failures" | "number"          | "reason"        | "numbered"
+  failed_proof  | "failures" | "proof_number"    | "reason"        | "proof"
 }
 
-fn Model.add_piece(edit self, by: Person, at: Int, entry: Entry, number: Int?, text: Str) {
+pub fn Model.add_piece(edit self, by: Person, at: Int, entry: Entry, number: Int?, text: Str) {
   mold = @molds[at]
   fields = json.object().put(entry.text_field, text)
   body = if number is some(n) { fields.put(entry.number_field, n) } else { fields }
@@ -371,7 +327,7 @@ fn Model.add_piece(edit self, by: Person, at: Int, entry: Entry, number: Int?, t
   expect json.decode_strict<Piece>(reply.body) == @pieces.last()
 }
 
-fn Model.fail_later(edit self, by: Person, at: Int, reason: Str) {
+pub fn Model.fail_later(edit self, by: Person, at: Int, reason: Str) {
   edit piece = @pieces[at]
   reply = by.send("/pieces/{piece.id}/failure", "reason", reason)
   refusals = [(piece.failure is not none, "409 already_destroyed")]
@@ -381,7 +337,7 @@ fn Model.fail_later(edit self, by: Person, at: Int, reason: Str) {
   expect json.decode_strict<Piece>(reply.body) == piece
 }
 
-fn Model.reinstate(edit self, by: Person, at: Int, text: Str) {
+pub fn Model.reinstate(edit self, by: Person, at: Int, text: Str) {
   piece = copy @pieces[at]
   reply = by.send("/pieces/{piece.id}/reinstatement", "reason", text)
   earlier = piece.reinstatements else []
@@ -406,7 +362,7 @@ fn Model.reinstate(edit self, by: Person, at: Int, text: Str) {
   expect json.decode_strict<Piece>(reply.body) == @pieces[at]
 }
 
-fn Model.report(edit self, by: Person, at: Int, account: Str) {
+pub fn Model.report(edit self, by: Person, at: Int, account: Str) {
   mold = @molds[at]
   reply = by.send("/molds/{mold.id}/reports", "account", account)
   refusals = [
@@ -432,7 +388,7 @@ fn Model.report(edit self, by: Person, at: Int, account: Str) {
   expect json.decode_strict<Report>(reply.body) == @reports.last()
 }
 
-fn Model.confirm(edit self, by: Person, at: Int, text: Str) {
+pub fn Model.confirm(edit self, by: Person, at: Int, text: Str) {
   report = copy @reports[at]
   reply = by.send("/reports/{report.id}/confirmation", "evidence", text)
   refusals = [
@@ -452,7 +408,7 @@ fn Model.confirm(edit self, by: Person, at: Int, text: Str) {
   expect json.decode_strict<Report>(reply.body) == @reports[at]
 }
 
-fn Model.withdraw(edit self, by: Person, at: Int, reason: Str) {
+pub fn Model.withdraw(edit self, by: Person, at: Int, reason: Str) {
   report = copy @reports[at]
   reply = by.send("/reports/{report.id}/withdrawal", "reason", reason)
   refusals = [(report.status != "pending", "409 report_closed")]
@@ -464,7 +420,7 @@ fn Model.withdraw(edit self, by: Person, at: Int, reason: Str) {
   expect json.decode_strict<Report>(reply.body) == @reports[at]
 }
 
-fn Model.toggle_job(edit self, who: Who, toggled: Job) {
+pub fn Model.toggle_job(edit self, who: Who, toggled: Job) {
   edit person = @people[Int(who)]
   jobs = Job.all.filter(job => person.roles.has(job.name) != (job == toggled))
   person.roles = jobs.map(job => "{job.name}")
@@ -473,7 +429,7 @@ fn Model.toggle_job(edit self, who: Who, toggled: Job) {
   expect json.decode_strict<Profile>(reply.body) == person.profile()
 }
 
-fn Model.replace_token(edit self, who: Who) {
+pub fn Model.replace_token(edit self, who: Who) {
   edit person = @people[Int(who)]
   @replaced_tokens.push(person.client)
   reply = registrar().post("/people/{person.named.id}/token", "")
@@ -481,58 +437,10 @@ fn Model.replace_token(edit self, who: Who) {
   person.has_token = true
 }
 
-fn Model.revoke_token(edit self, who: Who) {
+pub fn Model.revoke_token(edit self, who: Who) {
   edit person = @people[Int(who)]
   expect registrar().delete("/people/{person.named.id}/token").status() == 204
   person.has_token = false
-}
-
-// `text` is this step's alone, so an entry that shows another's text is noticed.
-fn Model.take_step(edit self, step: Step, text: Str) {
-  match step {
-    :add_edition(by, cap) => @add_edition(@actor(by, "artist"), text, cap)
-    :add_split_edition(by, cap, proofs) =>
-      @add_edition(@actor(by, "artist"), text, cap, proofs % (cap + 1))
-    :set_cap(by, at, cap, removal) =>
-      @set_cap(@actor(by, "artist"), at % @editions.size, cap, removal)
-    :set_split(by, at, cap, proofs) =>
-      @set_split(@actor(by, "artist"), at % @editions.size, cap, proofs % (cap + 1))
-    :add_mold(by, at, some(label)) =>
-      @add_mold(@actor(by, "staff"), at % @editions.size, label.typed, label.reads_as)
-    :add_mold(by, at, none) => @add_mold(@actor(by, "staff"), at % @editions.size, text, text)
-    :cast(by, at, number) => @add_piece(@actor(by, "staff"), at % @molds.size, :cast, number, text)
-    :proof(by, at, number) =>
-      @add_piece(@actor(by, "staff"), at % @molds.size, :proof, number, text)
-    :fail_at_once(by, at, number) =>
-      @add_piece(@actor(by, "staff"), at % @molds.size, :failed_cast, number, text)
-    :fail_proof_at_once(by, at, number) =>
-      @add_piece(@actor(by, "staff"), at % @molds.size, :failed_proof, number, text)
-    :fail_later(by, at) => if @pieces.size > 0 {
-      @fail_later(@actor(by, "staff"), at % @pieces.size, text)
-    }
-    :reinstate(by, at) => if @pieces.size > 0 {
-      @reinstate(@actor(by, "staff"), at % @pieces.size, text)
-    }
-    :report(by, at) => @report(@actor(by, "staff"), at % @molds.size, text)
-    :confirm(by, at) => if @reports.size > 0 {
-      @confirm(@actor(by, "witness"), at % @reports.size, text)
-    }
-    :withdraw(by, at) => if @reports.size > 0 {
-      @withdraw(@actor(by, "staff"), at % @reports.size, text)
-    }
-    :toggle_job(who, job) => {
-      @toggle_job(who, job)
-      @expect_view_of(@person(who))
-    }
-    :replace_token(who) => @replace_token(who)
-    :revoke_token(who) => @revoke_token(who)
-    :crash => {
-      kill()
-      start([])
-    }
-  }
-
-  @recount()
 }
 
 // ## Reads
@@ -552,9 +460,13 @@ fn read_all<T: Json + Owned>(client: TestClient, path: Str) -> List<T> {
   }
 }
 
+pub fn expect_edition(client: TestClient, edition: Edition) {
+  expect json.decode_strict<Edition>(client.get("/editions/{edition.id}").body) == edition
+}
+
 fn Model.expect_register(self, client: TestClient, edition: Edition) {
   (id, path) = (edition.id, "/editions/{edition.id}")
-  expect json.decode_strict<Edition>(client.get(path).body) == edition
+  expect_edition(client, edition)
   expect read_all<Mold>(client, "{path}/molds") == @molds.filter(it => it.edition == id)
   expect read_all<Piece>(client, "{path}/pieces") == @pieces.filter(it => it.edition == id)
   expect read_all<Report>(client, "{path}/reports") == @reports.filter(it => it.edition == id)
@@ -571,7 +483,7 @@ fn Person.may_review(self, edition: Edition) -> Bool {
 }
 
 // Expects this person to be shown all that their roles allow, and to be refused the rest.
-fn Model.expect_view_of(self, person: Person) {
+pub fn Model.expect_view_of(self, person: Person) {
   Person { client, roles, .. } = person
   if not person.has_token {
     for path in ["/me", "/editions", "/reports/pending"] { expect client.get(path).status() == 401 }
@@ -601,7 +513,7 @@ fn Model.expect_view_of(self, person: Person) {
   }
 }
 
-fn Model.expect_every_view(self) {
+pub fn Model.expect_every_view(self) {
   expect read_all<Profile>(registrar(), "/people") == @people.map(person => person.profile())
   for client in @replaced_tokens { expect client.get("/me").status() == 401 }
   for edition in @editions { expect_refused(registrar(), edition, 404) }
@@ -609,166 +521,4 @@ fn Model.expect_every_view(self) {
 
   // The steps may have left nobody who can see everything.
   @expect_view_of(enrolled("Newcomer", ["staff"]))
-}
-
-// ## Tests
-
-// Ann has an edition of two with two molds, and an edition of one with one. Bo has an edition
-// of one with one mold.
-const opening: List<Step> = [
-  :add_edition(:just(:ann), 2),
-  :add_edition(:just(:ann), 1),
-  :add_mold(:just(:sam), 0, :rubber),
-  :add_mold(:just(:dee), 0, none),
-  :add_mold(:just(:sam), 1, :plaster),
-  :add_edition(:just(:bo), 1),
-  :add_mold(:just(:sam), 2, :retyped),
-]
-
-fn expect_agreement(steps: [Step]) {
-  with_server(() => {
-    var model = Model.new()
-    for i, step in opening + steps {
-      wait(1m)
-      model.take_step(step, " Step {i}: \"Héron\"\n")
-    }
-
-    model.expect_every_view()
-  })
-}
-
-test "the server agrees with plain lists" (steps: Steps) {
-  set_time_limit(2m)
-  expect_agreement(steps)
-}
-
-// A short search may miss the later states, so this passes through each of them.
-test "the server agrees with plain lists about a register that has every kind of entry" {
-  expect_agreement([
-    :set_cap(:just(:ann), 0, 3, :unsaid),
-    :cast(:just(:sam), 0, 1),
-    :proof(:just(:dee), 1, none),
-    :fail_at_once(:just(:sam), 0, 2),
-    :fail_at_once(:just(:dee), 2, none),
-    :fail_proof_at_once(:just(:sam), 0, 2),
-    :proof(:just(:dee), 1, 2),
-    :proof(:just(:dee), 3, 2),
-    :fail_later(:just(:sam), 0),
-    :reinstate(:just(:dee), 0),
-    :reinstate(:just(:sam), 2),
-    :reinstate(:just(:sam), 4),
-    :fail_later(:just(:dee), 0),
-    :reinstate(:just(:sam), 3),
-    :fail_later(:just(:dee), 2),
-    :cast(:just(:sam), 1, 3),
-    :set_cap(:just(:ann), 0, 1, :unsaid),
-    :set_cap(:just(:ann), 0, 2, :unsaid),
-    :set_cap(:just(:ann), 0, 2, :unsaid),
-    :set_cap(:just(:ann), 0, 3, :unsaid),
-    :fail_later(:just(:sam), 1),
-    :set_cap(:just(:ann), 0, 1, :unsaid),
-    :set_split(:just(:ann), 0, 1, 0),
-    :set_cap(:just(:ann), 0, 1, :asked),
-    :add_split_edition(:just(:bo), 3, 1),
-    :set_cap(:just(:bo), 3, 3, :unsaid),
-    :set_cap(:just(:bo), 3, 2, :asked),
-    :set_split(:just(:bo), 3, 3, 1),
-    :report(:just(:sam), 0),
-    :withdraw(:just(:dee), 0),
-    :report(:just(:dee), 0),
-    :confirm(:just(:dee), 1),
-    :confirm(:just(:wes), 1),
-    :add_mold(:just(:sam), 0, :retyped),
-    :add_mold(:just(:sam), 0, :plaster),
-    :report(:just(:sam), 2),
-    :report(:just(:sam), 3),
-    :crash,
-  ])
-}
-
-test "the server agrees with plain lists when people change jobs and tokens" {
-  expect_agreement([
-    // Sam can't witness Sam's own report, in a new job and with a new token.
-    :cast(:just(:sam), 0, 1),
-    :report(:just(:sam), 0),
-    :toggle_job(:sam, :witness),
-    :toggle_job(:sam, :staff),
-    :replace_token(:sam),
-    :confirm(:just(:sam), 0),
-    :withdraw(:just(:sam), 0),
-
-    // A new job doesn't bring back a revoked token, and Wes's confirmation outlasts Wes's job.
-    :revoke_token(:wes),
-    :toggle_job(:wes, :artist),
-    :confirm(:just(:wes), 0),
-    :replace_token(:wes),
-    :confirm(:just(:wes), 0),
-    :toggle_job(:wes, :witness),
-
-    // Bo sees Ann's editions only while on the staff, and can't set their caps even then.
-    :toggle_job(:bo, :staff),
-    :set_cap(:just(:bo), 1, 3, :unsaid),
-    :proof(:just(:bo), 1, none),
-    :toggle_job(:bo, :staff),
-    :toggle_job(:ann, :artist),
-    :set_cap(:just(:ann), 1, 3, :unsaid),
-    :revoke_token(:dee),
-    :crash,
-  ])
-}
-
-// ## One edition's parts
-
-// The steps above seldom get far into one edition, so these all work on the same one.
-type Figure = Int where 1 <= it <= 8
-type Drop = Int where -1 <= it <= 2  // how many places a cap or a part is asked to lose
-
-type PartStep =
-  | record(Entry, Figure?)
-  | destroy(Figure)
-  | reinstate(Figure)                   // This counts round the destroyed pieces alone.
-  | set_split(run: Drop, proofs: Drop)  // An unsplit edition is taken to have 2 places for proofs.
-  | set_cap(Drop, Removal)
-
-type PartSteps = List<PartStep> where it.size <= 60
-
-fn Model.take_part_step(edit self, step: PartStep) {
-  (ann, sam, edition) = (@person(:ann), @person(:sam), copy @editions[0])
-  match step {
-    :record(:cast, number) =>
-      @add_piece(sam, 0, :cast, number else edition.run?.next else 1, "Next.")
-    :record(entry, number) => @add_piece(sam, 0, entry, number, "Poured.")
-    :destroy(at) => if @pieces.size > 0 { @fail_later(sam, at % @pieces.size, "Cracked.") }
-    :reinstate(at) => {
-      destroyed = List.filled_by(@pieces.size, i => i).filter(i => @pieces[i].failure is not none)
-      if destroyed.size > 0 {
-        @reinstate(sam, destroyed[at % destroyed.size], "It was sound.")
-      }
-    }
-    :set_split(run, proofs) => {
-      (cap, proof_cap) = (edition.cap - run - proofs, (edition.proofs?.cap else 2) - proofs)
-      if cap >= 1 and 0 <= proof_cap <= cap { @set_split(ann, 0, cap, proof_cap) }
-    }
-    :set_cap(drop, removal) => if edition.cap > drop {
-      @set_cap(ann, 0, edition.cap - drop, removal)
-    }
-  }
-
-  @recount()
-  expect json.decode_strict<Edition>(ann.client.get("/editions/{edition.id}").body) == @editions[0]
-}
-
-test "the server agrees with plain lists about an edition's parts" (
-  is_split: Bool,
-  steps: PartSteps,
-) {
-  set_time_limit(2m)
-  with_server(() => {
-    var model = Model.new()
-    (ann, sam) = (model.person(:ann), model.person(:sam))
-    model.add_edition(ann, "Heron", 8, if is_split { 3 } else { none })
-    model.add_mold(sam, 0, "Rubber", "rubber")
-    for step in steps { model.take_part_step(step) }
-    model.expect_view_of(ann)
-  })
 }
