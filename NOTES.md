@@ -21,7 +21,7 @@
   - Nor do accents on Greek letters, including breathings and the diaeresis. An iota subscript counts as an iota, as it does in capitals. Accents on other letters do make a difference.
   - A full-width character (U+FF01 to U+FF5E) is its ASCII one.
   - U+2018, U+2019 and U+02BC are `'`. U+2010 to U+2015 and U+2212 are `-`.
-- Every text needs a character that can be seen, so spaces, control characters, zero-width ones, U+1D159 and U+16FE4 aren't enough.
+- Names, titles and labels have up to 200 characters, and other texts up to 4,000. Each needs a character that can be seen, so spaces, control characters, zero-width ones, U+1D159 and U+16FE4 aren't enough.
 
 ### People and access
 - There's one foundry. All staff work on every edition, and any witness may confirm any report but their own.
@@ -46,6 +46,7 @@
   - Any other gets 200, and is listed in `cap_lowerings`. A first split is one of the 10, even if the cap stays the same.
 
 ### Numbers
+- Caps and numbers run from 1 to 1,000,000,000.
 - Numbers may be given in any order. In an unsplit edition, a number may be higher than the cap.
 - A proof that was recorded with no number can't be given one later. A number in its `note` isn't issued, so `next` may offer it.
 - A part with nearly 1,000,000,000 places can show a `highest` that's over the limit on numbers, which still gets 400.
@@ -78,7 +79,6 @@
 
 ### Retries and quotas
 - A retry under the same `Idempotency-Key` repeats the first response as it was. So for up to a day after an upgrade, it may repeat a report that an earlier version sent with no `artist`.
-- Staff have no quota of entries. But after 100,000 idempotency keys in a day, any caller's write gets 429 if it has a new key. A write with no key is still taken.
-- Every correction of a cap that an artist asks for counts toward their day's 10,000, before or after casting, and even if it's refused. A restart resets that count.
-- An artist has at most 10,000 editions, and gets 429 once they've used a day's corrections.
-- Names, titles and labels have up to 200 characters, and other texts up to 4,000. Caps and numbers run from 1 to 1,000,000,000.
+- Staff have no quota of entries. But once any caller has used 100,000 idempotency keys in a day, their write gets 429 if it has a new key. A write with no key is still taken.
+- An artist gets 429 after asking for 10,000 corrections of a cap in a day, before or after casting, and even if they were refused. A restart resets that count.
+- An artist has at most 10,000 editions.
